@@ -1,0 +1,71 @@
+import ./format
+
+test "inches are read as a decimal or with a fraction" {
+  expect distance(each("1.5", "1-1/2", "1 1/2", "1-1/2in", `1 1/2"`, " 1.50 in ")) == 1.5
+  expect distance("3/4") == 0.75
+  expect distance("1/64") == 0.015625
+  expect distance("19.2") == 19.2
+  expect distance("0") == 0
+}
+
+test "feet are read alone or with inches" {
+  expect distance(each("24ft6in", "24 ft 6 in", "24ft6", `24'6"`, `24'-6"`, "24.5ft", "24-1/2'"))
+    == 294
+  expect distance("24ft6-1/2in") == 294.5
+  expect distance("2ft") == 24
+}
+
+test "what can't be read exactly is refused" {
+  text = each(
+    "",
+    "ft",
+    "in",
+    "x",
+    "-3",
+    "+3",
+    "1e3",
+    "1,5",
+    "1.2.3",
+    "1.0000001",
+    "1/3",
+    "1/0",
+    "11/2",
+    "-1/2",
+    "1.5-1/2",
+    "1 2",
+    "1-2",
+    "1--1/2",
+    "1/2/4",
+    "2ft-",
+    "2ftin",
+    "2ft12in",
+    "2ft3ft",
+    "6in2ft",
+    "3m",
+    "99999999999999999999",
+    "9000000000000ft",
+  )
+  expect distance(text) fails Problem.not_a_length
+}
+
+test "a length has to be in range" {
+  expect distance("1000ft") == 12_000
+  expect distance("1000ft1/64in") fails Problem.too_long
+  expect dimension("1/16") == 0.0625
+  expect dimension(each("0", "1/32")) fails Problem.too_short
+}
+
+test "a wall needs a unit" {
+  expect wall(each("24", "24.5", " 24-1/2")) fails Problem.no_unit
+  expect wall(each("24ft", "288in")) == 288
+}
+
+type Sixteenths = Int where 0 <= it <= 192_000
+
+test "a printed length reads back the same" (sixteenths: Sixteenths) {
+  expect distance(format.length(F64(sixteenths) / 16.0)).units == sixteenths * 62_500
+}
+
+test "no text makes the reader panic" (text: Text) {
+  _ = wall(text) catch _ {}
+}
