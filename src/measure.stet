@@ -14,6 +14,9 @@ pub table Problem | message: Str {
   no_unit         | `needs a unit, as in 24ft, 24ft6in or 294in`
   too_long        | `is over the limit of 1,000 feet`
   too_short       | `has to be at least 1/16"`
+  not_a_pitch     | `isn't a pitch. Write the inches of rise in a foot, like 6, 7.5 or 6/12`
+  too_flat        | `is too flat to meet its neighbors in a hip. The least pitch is 1/16" in 12`
+  too_steep       | `is a wall and not a roof. The greatest pitch is 240 in 12`
 }
 
 // Reads 18 or 19.2, with no sign.
@@ -67,4 +70,16 @@ pub fn dimension(text: Str) -> Dimension {
 pub fn wall(text: Str) -> Dimension {
   if number(text.trim()) is not none { fail Problem.no_unit }
   dimension(text)
+}
+
+// Reads 6, 7.5, 7-1/2, 6/12 or 6:12.
+pub fn pitch(text: Str) -> Pitch {
+  typed = text.trim()
+  rise = typed.strip_suffix("/12") else typed.strip_suffix(":12")
+
+  // Older books give a pitch as rise over span, where 1/4 means 6 in 12. So a bare fraction is
+  // ambiguous.
+  if rise is none and fraction(typed) is not none { fail Problem.not_a_pitch }
+  inches = number(rise else typed) else fail Problem.not_a_pitch
+  Pitch.of(inches) else fail if inches < 1 { Problem.too_flat } else { Problem.too_steep }
 }

@@ -66,6 +66,23 @@ test "a printed length reads back the same" (sixteenths: Sixteenths) {
   expect distance(format.length(F64(sixteenths) / 16.0)).units == sixteenths * 62_500
 }
 
-test "no text makes the reader panic" (text: Text) {
+test "a pitch is the rise in 12" {
+  expect pitch(each("6", "6/12", "6:12")) == 6
+  expect pitch(each("7.5", "7-1/2", "7.5/12", "7 1/2:12")) == 7.5
+  expect pitch(each("0.25", "1/4:12")) == 0.25
+  expect pitch("240") == 240
+}
+
+test "a pitch that could mean something else is refused" {
+  expect pitch(each("1/4", "6/10", "6:10", "30°", "-6", "6ft", "", "/12")) fails Problem.not_a_pitch
+}
+
+test "a pitch has to be in range" {
+  expect pitch(each("0", "0/12", "0.06")) fails Problem.too_flat
+  expect pitch("240.1") fails Problem.too_steep
+}
+
+test "no text makes a reader panic" (text: Text) {
   _ = wall(text) catch _ {}
+  _ = pitch(text) catch _ {}
 }
