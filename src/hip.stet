@@ -1,0 +1,66 @@
+// The hip at one corner: how far it's shifted sideways, and how its top is beveled. Lengths are in
+// inches and angles in radians. A slope is a rise divided by its run.
+
+// The lower bounds leave a little room below the least measurements that can be typed.
+pub type Slope = F64 where 0.005 <= it <= 20.0
+pub type Thickness = F64 where 0.06 <= it <= 12_000.0
+
+// One side of a hip, as it's seen from the face on that side.
+//
+// In plan, put the building's corner at the origin, with x along this face's wall and y square to
+// it. This face is z = slope * y, and the other is z = other * x. They meet on the hip line, which
+// runs in the direction (slope, other).
+pub data Side {
+  slope: Slope,          // of the face on this side
+  other: Slope,          // of the face across the hip
+  thickness: Thickness,  // of the hip
+}
+
+pub fn Side.opposite(self) -> Side { Side { slope: @other, other: @slope, thickness: @thickness } }
+
+// The length of (slope, other), which scales that to a unit step along the hip line.
+fn Side.diagonal(self) -> F64 { (@slope * @slope + @other * @other).sqrt() }
+
+// The plan distance from the hip line to this side.
+//
+// Going square to the hip line, a face falls in proportion to the square of its slope. So the edges
+// stand equally high if each side's share of the thickness goes by the other's slope squared.
+fn Side.width(self) -> F64 {
+  @thickness * (@other * @other / (@slope * @slope + @other * @other))
+}
+
+// How far the hip's center moves off the hip line toward this face. It's negative if it moves away.
+pub fn Side.shift(self) -> F64 { @width() - @thickness / 2.0 }
+
+// The slope of the hip itself, which is the same from either side.
+pub fn Side.hip_slope(self) -> F64 { @slope * @other / @diagonal() }
+
+// The bevel that brings one side of the hip's top down to its face.
+pub data Backing {
+  angle: F64,  // down from the uncut top
+  width: F64,  // across the top, from this side to where the two bevels meet
+  depth: F64,  // down the side, square to the top
+}
+
+pub fn Side.backing(self) -> Backing {
+  plumb_fall = @slope * @slope / @diagonal()
+
+  // The timber is tilted, so the fall is less when it's measured square to its top.
+  fall = plumb_fall / @hip_slope().hypot(1.0)
+  Backing { angle: fall.atan(), width: @width(), depth: @width() * fall }
+}
+
+// The shift is right to a billionth of an inch, for any two pitches and any thickness.
+pub proof fn edges_are_level(side: Side) {
+  spec slope = side.slope
+  spec other = side.other
+  spec near = side.thickness / 2.0 + side.shift()
+  spec far = side.thickness / 2.0 - side.shift()
+  spec diagonal = (slope * slope + other * other).sqrt()
+
+  // Each face is as far below the hip line at its edge of the shifted timber as the other is.
+  claim (slope * (near * slope / diagonal) - other * (far * other / diagonal)).abs() <= 1e-9
+
+  // The hip line never leaves the timber, so both faces have a bevel to bear on.
+  claim near > 0.0, far > 0.0
+}
