@@ -35,6 +35,12 @@ pub fn Side.shift(self) -> F64 { @width() - @thickness / 2.0 }
 // The slope of the hip itself, which is the same from either side.
 pub fn Side.hip_slope(self) -> F64 { @slope * @other / @diagonal() }
 
+// How far from the corner this side crosses the wall line.
+pub fn Side.wall_crossing(self) -> F64 { @thickness * @other / @diagonal() }
+
+// The run from the wall line to this side, at `x` from the corner. It's negative in the overhang.
+pub fn Side.run_at(self, x: F64) -> F64 { (x - @wall_crossing()) * @other / @slope }
+
 // The bevel that brings one side of the hip's top down to its face.
 pub data Backing {
   angle: F64,  // down from the uncut top

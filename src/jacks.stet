@@ -1,0 +1,64 @@
+// The jack rafters that run from one wall up to one side of a hip. Lengths are in inches.
+
+import ./hip { Side, Thickness }
+import ./saw
+
+// A plan distance along a wall from its corner. It's negative beyond the corner, in the overhang.
+pub type Position = F64 where -25_000.0 <= it <= 25_000.0
+pub type Overhang = F64 where 0.0 <= it <= 12_001.0
+
+// What all the jacks in a row have in common.
+pub data Row { side: Side, thickness: Thickness, overhang: Overhang }
+
+// The lengths are along the top of the timber. The long point is on the side away from the corner.
+pub data Jack {
+  center: Position,
+  long: F64,   // from the tail to the long point
+  short: F64,  // from the tail to the short point
+  heel: F64?,  // from the long point to the wall line, unless the jack is all in the overhang
+}
+
+// The cut at the top of every jack in the row.
+pub fn Row.cut(self) -> saw.Cut {
+  saw.cheek(@side.slope, along: @side.other, across: @side.slope)
+}
+
+fn Row.jack_at(self, center: Position) -> Jack {
+  per_run = (1.0 + @side.slope * @side.slope).sqrt()
+  long_run = @side.run_at(center + @thickness / 2.0)
+  short_run = @side.run_at(center - @thickness / 2.0)
+  Jack {
+    center,
+    long: (long_run + @overhang) * per_run,
+    short: (short_run + @overhang) * per_run,
+    heel: if long_run > 0.0 { long_run * per_run } else { none },
+  }
+}
+
+// Lays jacks out from the common rafter at `common` toward the corner, for as long as they meet the
+// hip above the eave. Each comes from its own position, and not from the jack before it.
+pub fn Row.jacks(self, common: Position, spacing: Thickness) -> List<Jack> {
+  claim every i, jack in result { identical(jack, @jack_at(common - F64(i + 1) * spacing)) }
+
+  var jacks = List<Jack>()
+  loop {
+    jack = @jack_at(common - F64(jacks.size + 1) * spacing)
+    if jack.short <= 0.0 { return jacks }
+    jacks.push(jack)
+  }
+}
+
+// Whether an edge that's `length` long, and starts at the eave at `x`, ends within a thousandth of
+// an inch of the side of the shifted hip.
+spec fn Row.touches_hip(self, x: F64, length: F64) -> Bool {
+  (slope, other) = (@side.slope, @side.other)
+  y = length / (1.0 + slope * slope).sqrt() - @overhang
+  from_hip_line = (other * x - slope * y) / (slope * slope + other * other).sqrt()
+  (from_hip_line - (@side.thickness / 2.0 + @side.shift())).abs() <= 0.001
+}
+
+// Wherever a jack stands, both its long point and its short point touch the hip.
+pub proof fn a_jack_fits(row: Row, center: Position) {
+  claim row.touches_hip(center + row.thickness / 2.0, row.jack_at(center).long)
+  claim row.touches_hip(center - row.thickness / 2.0, row.jack_at(center).short)
+}
