@@ -41,6 +41,11 @@ pub fn Side.wall_crossing(self) -> F64 { @thickness * @other / @diagonal() }
 // The run from the wall line to this side, at `x` from the corner. It's negative in the overhang.
 pub fn Side.run_at(self, x: F64) -> F64 { (x - @wall_crossing()) * @other / @slope }
 
+// The height of the hip line above the walls, square across the timber from the point (x, y).
+pub fn Side.hip_height_abreast_of(self, x: F64, y: F64) -> F64 {
+  (@slope * x + @other * y) / @diagonal() * @hip_slope()
+}
+
 // The bevel that brings one side of the hip's top down to its face.
 pub data Backing {
   angle: F64,  // down from the uncut top
