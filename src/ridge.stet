@@ -1,0 +1,83 @@
+// Finds the ridge, and lays out the common rafters along it.
+//
+// Which way the ridge runs and how many commons it takes are decided in whole numbers. With floats,
+// a ridge of exactly six bays could come out a hair over, and get an extra pair of rafters.
+
+import ./roof { Face, Roof, neighbors }
+
+// Lengths are in inches.
+pub data Ridge {
+  sides: (Face, Face),  // the faces whose commons bear on the sides of the ridge board
+  peak: F64,            // how much higher the faces meet than they are at the walls
+  length: F64,          // between the points where the hip lines meet, which is 0 for a pyramid
+  commons: List<F64>,   // their centers, from the first of those points
+}
+
+// An exact length, as a count of parts. There are `scale` parts in a millionth of an inch.
+data Fraction { parts: i128, scale: i128 }
+
+// What's left of the wall that's parallel to a ridge between `sides`, once the two end faces have
+// climbed to it. It's negative if they would meet below it.
+fn length_between(roof: Roof, sides: (Face, Face)) -> Fraction {
+  ends = neighbors(sides.0)
+  (a, b) = (i128(roof.pitch(sides.0).units), i128(roof.pitch(sides.1).units))
+  (c, d) = (i128(roof.pitch(ends.0).units), i128(roof.pitch(ends.1).units))
+  scale = (a + b) * c * d
+  end_runs = roof.wall_length(ends.0).units * (a * b * (c + d))
+  Fraction { parts: roof.wall_length(sides.0).units * scale - end_runs, scale }
+}
+
+// Puts a common at each end of the ridge, and others on the spacing from the first. One that would
+// overlap the last is moved back to stand against it. A ridge that's too short for two gets one.
+fn common_centers(length: i128, spacing: i128, thickness: i128) -> List<i128> {
+  require length >= 0, 0 < thickness <= spacing
+
+  claim if length < thickness {
+    result == [length / 2]
+  } else {
+    result.first() == 0 and result.last() == length
+  }
+
+  // No two overlap, and no bay is wider than the spacing unless it has no room for a rafter.
+  claim has_sound_bays(result, spacing, thickness)
+
+  if length < thickness { return [length / 2] }
+
+  var centers: List<i128> = [0], center: i128 = 0
+  while length - center > spacing and length - center >= 2 * thickness {
+    invariant centers.first() == 0 and centers.last() == center
+    invariant 0 <= center <= length - thickness
+    invariant has_sound_bays(centers, spacing, thickness)
+
+    center = min(center + spacing, length - thickness)
+    centers.push(center)
+  }
+
+  centers + [length]
+}
+
+spec fn has_sound_bays(centers: [i128], spacing: i128, thickness: i128) -> Bool {
+  every i in 1..centers.size {
+    bay = centers[i] - centers[i - 1]
+    bay >= thickness and (bay <= spacing or bay - thickness < thickness)
+  }
+}
+
+// The ridge runs between whichever pair of opposite faces meets lower, so any four pitches have
+// one.
+pub fn find(roof: Roof) -> Ridge {
+  require roof.rafter_thickness <= roof.spacing
+
+  runs_east_west = length_between(roof, (:north, :south)).parts >= 0
+  sides: (Face, Face) = if runs_east_west { (:north, :south) } else { (:east, :west) }
+  Fraction { parts, scale } = length_between(roof, sides)
+  centers = common_centers(parts, roof.spacing.units * scale, roof.rafter_thickness.units * scale)
+  parts_per_inch = F64(scale) * 1e6
+  span = F64(roof.wall_length(neighbors(sides.0).0))
+  Ridge {
+    sides,
+    peak: span / (1.0 / roof.slope(sides.0) + 1.0 / roof.slope(sides.1)),
+    length: F64(parts) / parts_per_inch,
+    commons: centers.map(center => F64(center) / parts_per_inch),
+  }
+}

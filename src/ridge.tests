@@ -1,0 +1,49 @@
+import ./examples { plain_roof }
+import ./format
+import ./roof { Pitches }
+
+test "between equal pitches, the ridge is the length less the width" {
+  ridge = find(plain_roof(360, 240, sides: 6, ends: 6))
+  expect ridge.sides == (:north, :south)
+  expect format.length(ridge.length) == `10' 0"`
+  expect format.length(ridge.peak) == `5' 0"`
+}
+
+test "four different pitches share one peak" {
+  pitches = Pitches { north: 12, east: 8, south: 6, west: 16 }
+  ridge = find(Roof { ..plain_roof(360, 240, 6, 6), pitches })
+  expect format.length(ridge.peak) == `6' 8"`
+  expect format.length(ridge.length) == `15' 0"`
+}
+
+test "shallow ends turn the ridge across the building" {
+  ridge = find(plain_roof(360, 240, sides: 12, ends: 4))
+  expect ridge.sides == (:east, :west)
+  expect format.length(ridge.length) == `10' 0"`
+}
+
+// No float holds these slopes exactly.
+test "a pyramid and a whole number of bays are recognized exactly" {
+  pyramid = find(plain_roof(240, 336, sides: 5, ends: 7))
+  expect (pyramid.length, pyramid.commons) == (0.0, [0.0])
+  expect find(plain_roof(240 + 96, 336, sides: 5, ends: 7)).commons.size == 7
+}
+
+test "commons keep to the spacing, and only the last bay is short" {
+  expect common_centers(100, spacing: 32, thickness: 3) == [0, 32, 64, 96, 100]
+  expect common_centers(96, spacing: 32, thickness: 3) == [0, 32, 64, 96]
+}
+
+test "a common that would overlap the last one stands against it" {
+  expect common_centers(97, spacing: 32, thickness: 3) == [0, 32, 64, 94, 97]
+}
+
+test "a ridge that's shorter than a rafter is thick has one common, in its middle" {
+  expect common_centers(2, spacing: 32, thickness: 3) == [1]
+  expect common_centers(3, spacing: 32, thickness: 3) == [0, 3]
+}
+
+test "the largest measurements don't overflow" {
+  largest = plain_roof(12_000, each(12_000, 0.0625), sides: 240, ends: 240)
+  expect find(Roof { ..largest, spacing: 12_000, rafter_thickness: 12_000 }).commons.size == 1
+}
