@@ -1,0 +1,149 @@
+// Puts a whole roof together: the ridge, the rafters of each face and the four hips. Lengths are in
+// inches and angles in radians.
+
+import ./hip { Side }
+import ./hip_cuts { Place }
+import ./jacks { Jack }
+import ./ridge { Ridge }
+import ./roof { Face, Roof, neighbors }
+import ./saw
+
+// A face's common rafters, which are all cut alike.
+pub data Commons {
+  centers: List<F64>,  // from the corner with the face's first neighbor
+  length: F64,         // from the tail to the top cut
+  heel: F64,           // from the top cut to the wall line
+  miter: F64,
+}
+
+// The jacks of one face at its corner with `neighbor`, longest first.
+pub data CornerJacks { neighbor: Face, cut: saw.Cut, jacks: List<Jack> }
+
+pub data FaceFraming { face: Face, overhang: F64, commons: Commons, corners: List<CornerJacks> }
+
+// `place` is as the hip is seen from `face`.
+pub data Hip { face: Face, neighbor: Face, place: Place }
+
+pub data RidgeBoard {
+  start: F64,  // from the wall of the first end face
+  length: F64,
+  height: F64,  // of its top, above the rafters' tops at the walls
+}
+
+pub data Framing {
+  ridge: Ridge,
+  board: RidgeBoard,
+  eave_drop: F64,
+  faces: List<FaceFraming>,
+  hips: List<Hip>,
+}
+
+const corners: [(Face, Face)] = [(:north, :east), (:south, :east), (:south, :west), (:north, :west)]
+
+// A roof whose ridge has been found, which fixes where everything else goes.
+type Plan { roof: Roof, ridge: Ridge }
+
+fn Plan.is_side(self, face: Face) -> Bool { face == @ridge.sides.0 or face == @ridge.sides.1 }
+
+// The plan distance from a face's wall to the peak.
+fn Plan.run(self, face: Face) -> F64 { @ridge.peak / @roof.slope(face) }
+
+// The eaves are level all round, so the shallowest face has the longest overhang.
+fn Plan.eave_drop(self) -> F64 {
+  F64(@roof.overhang) * (Face.all.map(face => @roof.slope(face)).min() else panic("no faces"))
+}
+
+fn Plan.overhang(self, face: Face) -> F64 { @eave_drop() / @roof.slope(face) }
+
+// From a face's corner with `neighbor` to the center of the nearest common on that face.
+fn Plan.first_common(self, face: Face, neighbor: Face) -> F64 {
+  @run(neighbor) + if @is_side(face) { @ridge.commons[0] } else { 0.0 }
+}
+
+// The same, to the near side of that common.
+fn Plan.stop(self, face: Face, neighbor: Face) -> F64 {
+  @first_common(face, neighbor) - F64(@roof.rafter_thickness) / 2.0
+}
+
+// The plan distance from a face's wall to the ridge board, which is centered under the peak. The
+// board's ends are flush with the outer sides of the first and last commons.
+fn Plan.run_to_board(self, face: Face) -> F64 {
+  if @is_side(face) {
+    @run(face) - F64(@roof.ridge_thickness) / 2.0
+  } else {
+    @stop(@ridge.sides.0, face)
+  }
+}
+
+fn Plan.board(self) -> RidgeBoard {
+  (first, last) = neighbors(@ridge.sides.0)
+  start = @run_to_board(first)
+
+  // It's set low enough that neither of its edges stands above a face.
+  steeper = max(@roof.slope(@ridge.sides.0), @roof.slope(@ridge.sides.1))
+  RidgeBoard {
+    start,
+    length: F64(@roof.wall_length(@ridge.sides.0)) - start - @run_to_board(last),
+    height: @ridge.peak - steeper * F64(@roof.ridge_thickness) / 2.0,
+  }
+}
+
+fn Plan.commons(self, face: Face) -> Commons {
+  slope = @roof.slope(face)
+  apex = @run(neighbors(face).0)
+  Commons {
+    centers: if @is_side(face) { @ridge.commons.map(center => apex + center) } else { [apex] },
+    length: (@run_to_board(face) + @overhang(face)) * slope.hypot(1.0),
+    heel: @run_to_board(face) * slope.hypot(1.0),
+    miter: slope.atan(),
+  }
+}
+
+fn Plan.place(self, face: Face, neighbor: Face) -> Place {
+  thickness = F64(@roof.hip_thickness)
+  Place {
+    side: Side { slope: @roof.slope(face), other: @roof.slope(neighbor), thickness },
+    stop: @stop(face, neighbor),
+    other_stop: @stop(neighbor, face),
+    eave_drop: @eave_drop(),
+  }
+}
+
+fn Plan.corner_jacks(self, face: Face, neighbor: Face) -> CornerJacks {
+  row = jacks.Row {
+    side: @place(face, neighbor).side,
+    thickness: F64(@roof.rafter_thickness),
+    overhang: @overhang(face),
+  }
+
+  CornerJacks {
+    neighbor,
+    cut: row.cut(),
+    jacks: row.jacks(@first_common(face, neighbor), F64(@roof.spacing)),
+  }
+}
+
+fn Plan.face_framing(self, face: Face) -> FaceFraming {
+  (first, last) = neighbors(face)
+  FaceFraming {
+    face,
+    overhang: @overhang(face),
+    commons: @commons(face),
+    corners: [@corner_jacks(face, first), @corner_jacks(face, last)],
+  }
+}
+
+pub fn frame(roof: Roof) -> Framing {
+  plan = Plan { roof, ridge: ridge.find(roof) }
+  Framing {
+    ridge: plan.ridge,
+    board: plan.board(),
+    eave_drop: plan.eave_drop(),
+    faces: Face.all.map(face => plan.face_framing(face)),
+    hips: corners.map(((face, neighbor)) => Hip {
+      face,
+      neighbor,
+      place: plan.place(face, neighbor),
+    }),
+  }
+}

@@ -1,0 +1,34 @@
+import ./examples { plain_roof }
+import ./format
+
+fn Framing.of(self, face: Face) -> FaceFraming { @faces[Int(face)] }
+
+// At 9 in 12, a rafter is 5/4 of its run.
+test "commons stop at the ridge board, which is a rafter longer than the ridge" {
+  framing = frame(plain_roof(336, 240, sides: 9, ends: 9))
+  expect format.length(framing.board.length) == `8' 1 1/2"`
+  expect format.length(framing.board.height) == `7' 5 7/16"`
+  expect format.length(framing.of(each(Face.all)).commons.length) == `12' 5 1/16"`
+  expect framing.of(:north).commons.centers.map(format.length).join(" ")
+    == `10' 0" 11' 4" 12' 8" 14' 0" 15' 4" 16' 8" 18' 0"`
+  expect framing.of(:east).commons.centers.map(format.length) == [`10' 0"`]
+}
+
+test "between equal pitches, all eight rows of jacks are the same" {
+  framing = frame(plain_roof(360, 240, sides: 7, ends: 7))
+  model = framing.of(:north).corners[0].jacks
+  expect model.size == 7
+  expect framing.of(each(Face.all)).corners[each(0, 1)].jacks == model
+}
+
+test "a steeper face has a shorter overhang, so that the eaves are level" {
+  framing = frame(Roof { ..plain_roof(360, 240, sides: 6, ends: 9), overhang: 18 })
+  expect framing.eave_drop == 9.0
+  expect framing.faces.map(face => face.overhang) == [18.0, 12.0, 18.0, 12.0]
+}
+
+test "a pyramid has one common on each face, and a block for a ridge" {
+  framing = frame(plain_roof(144, 144, sides: 8, ends: 8))
+  expect framing.faces.all(face => face.commons.centers.size == 1)
+  expect format.length(framing.board.length) == `1 1/2"`
+}
