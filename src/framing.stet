@@ -3,6 +3,7 @@
 
 import ./hip { Side }
 import ./hip_cuts { Place }
+import ./impossible { Impossible }
 import ./jacks { Jack }
 import ./ridge { Ridge }
 import ./roof { Face, Roof, neighbors }
@@ -109,18 +110,32 @@ fn Plan.place(self, face: Face, neighbor: Face) -> Place {
   }
 }
 
-fn Plan.corner_jacks(self, face: Face, neighbor: Face) -> CornerJacks {
-  row = jacks.Row {
-    side: @place(face, neighbor).side,
-    thickness: F64(@roof.rafter_thickness),
-    overhang: @overhang(face),
+// Fails unless every common and every side of a hip crosses its wall before its top cut.
+fn Plan.check_bearing(self) {
+  for face in [@ridge.sides.0, @ridge.sides.1] {
+    if @run_to_board(face) <= 0.0 { fail Impossible.ridge_over_wall(face, @run(face)) }
   }
 
-  CornerJacks {
-    neighbor,
-    cut: row.cut(),
-    jacks: row.jacks(@first_common(face, neighbor), F64(@roof.spacing)),
+  for face in Face.all {
+    for neighbor in [neighbors(face).0, neighbors(face).1] {
+      common = @first_common(face, neighbor)
+      needed = @place(face, neighbor).side.wall_crossing() + F64(@roof.rafter_thickness) / 2.0
+      if common <= needed {
+        fail Impossible.no_room_for_hip(face, neighbor, common, needed)
+      }
+    }
   }
+}
+
+fn Plan.corner_jacks(self, face: Face, neighbor: Face) -> CornerJacks {
+  Place { side, other_stop, .. } = @place(face, neighbor)
+  row = jacks.Row { side, thickness: F64(@roof.rafter_thickness), overhang: @overhang(face) }
+  laid_out = row.jacks(@first_common(face, neighbor), F64(@roof.spacing))
+  if laid_out.any(jack => side.run_at(jack.center + row.thickness / 2.0) > other_stop) {
+    fail Impossible.jack_misses_hip(face, neighbor)
+  }
+
+  CornerJacks { neighbor, cut: row.cut(), jacks: laid_out }
 }
 
 fn Plan.face_framing(self, face: Face) -> FaceFraming {
@@ -133,8 +148,14 @@ fn Plan.face_framing(self, face: Face) -> FaceFraming {
   }
 }
 
+// Fails with `Impossible` if the timbers don't fit together.
 pub fn frame(roof: Roof) -> Framing {
+  if roof.spacing < roof.rafter_thickness {
+    fail Impossible.rafters_overlap(F64(roof.rafter_thickness), F64(roof.spacing))
+  }
+
   plan = Plan { roof, ridge: ridge.find(roof) }
+  plan.check_bearing()
   Framing {
     ridge: plan.ridge,
     board: plan.board(),

@@ -1,5 +1,6 @@
 import ./examples { plain_roof }
 import ./format
+import ./roof { Pitches }
 
 fn Framing.of(self, face: Face) -> FaceFraming { @faces[Int(face)] }
 
@@ -31,4 +32,31 @@ test "a pyramid has one common on each face, and a block for a ridge" {
   framing = frame(plain_roof(144, 144, sides: 8, ends: 8))
   expect framing.faces.all(face => face.commons.centers.size == 1)
   expect format.length(framing.board.length) == `1 1/2"`
+}
+
+test "rafters may touch, but not overlap" {
+  house = plain_roof(360, 240, sides: 6, ends: 6)
+  expect frame(Roof { ..house, spacing: 1.5 }).of(:north).commons.centers.size == 81
+  expect frame(Roof { ..house, spacing: 1.499999 }) fails Impossible.rafters_overlap(_, _)
+}
+
+test "a face that the ridge board would cover is refused" {
+  pitches = Pitches { north: 240, east: 6, south: 0.5, west: 6 }
+  expect frame(Roof { ..plain_roof(360, 240, 6, 6), pitches }) fails Impossible.ridge_over_wall(
+    :north, _,
+  )
+}
+
+test "a corner with no room for its hip is refused" {
+  expect frame(plain_roof(360, 240, sides: 1, ends: 60)) fails Impossible.no_room_for_hip(
+    :north, :west, _, _,
+  )
+}
+
+// The longest jack on the steep face is 1/24 as far from the apex, up the slope, as it is across
+// it.
+test "a jack that would hit a common is refused, until the spacing is wider" {
+  house = plain_roof(360, 240, sides: 1, ends: 24)
+  expect frame(house) fails Impossible.jack_misses_hip(:east, :south)
+  expect frame(Roof { ..house, spacing: 24 }).of(:east).corners[0].jacks.size == 4
 }

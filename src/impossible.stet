@@ -1,0 +1,32 @@
+// The reasons that a roof can't be framed, and what the carpenter can do about each.
+
+import ./format { length }
+import ./roof { Face }
+
+// Lengths are in inches.
+pub type Impossible =
+  | rafters_overlap(thickness: F64, spacing: F64)
+  | ridge_over_wall(face: Face, run: F64)
+  | no_room_for_hip(face: Face, neighbor: Face, common: F64, needed: F64)
+  | jack_misses_hip(face: Face, neighbor: Face)
+
+pub fn Impossible.explanation(self) -> Text {
+  match self {
+    :rafters_overlap(thickness, spacing) =>
+      "Rafters that are {length(thickness)} thick would overlap on {length(spacing)} centers.\n"
+        + "Widen --spacing, or use a thinner --rafter."
+    :ridge_over_wall(face, run) =>
+      "The {face.name} face reaches the peak only {length(run)} in from its wall, so the ridge "
+        + "board leaves no room for its rafters.\n"
+        + "Lower the {face.name} pitch, raise the one opposite, or use a thinner --ridge."
+    :no_room_for_hip(face, neighbor, common, needed) =>
+      "The {neighbor.name} face reaches the peak so soon that the {face.name} face's first common "
+        + "is centered {length(common)} from their corner. It has to be more than {length(needed)} "
+        + "away for the hip to cross the wall beside it.\n"
+        + "Lower the {neighbor.name} pitch, or use a thinner --hip or --rafter."
+    :jack_misses_hip(face, neighbor) =>
+      "The {face.name} face is so much steeper than the {neighbor.name} face that its longest "
+        + "jack would run into the {neighbor.name} face's common before it met the hip.\n"
+        + "Bring the two pitches closer, widen --spacing, or use a thinner --rafter."
+  }
+}
