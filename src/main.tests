@@ -1,0 +1,89 @@
+// These tests run the real main on a simulated machine.
+import server/scenarios { CommandResult, run_command }
+
+const unequal: [u8] = embed "../test/unequal.txt"
+
+fn with_tool(scene: fn()) { scenarios.run(main, autostart: false, scene) }
+
+fn list_for(arguments: Str) -> Text {
+  run = run_command(arguments)
+  expect (run.exit_code, run.stderr) == (0, "")
+  run.stdout
+}
+
+fn bad_option(message: Str) -> CommandResult {
+  CommandResult { exit_code: 2, stderr: "hiproof: {message}\n" }
+}
+
+test "the whole list, for a roof of unequal pitches" with scenarios {
+  with_tool(() => {
+    list =
+      list_for("--length 18ft --width 10ft --pitch 6 --north 9 --east 12 --overhang 18 --hip 3")
+    expect list.bytes == unequal
+  })
+}
+
+test "each timber takes its own option" with scenarios {
+  with_tool(() => {
+    list =
+      list_for("--length 20ft --width 12ft --pitch 7.5 --spacing 2ft --rafter 2 --hip 4 --ridge 1")
+    expect list.contains(`Rafters are 2" thick, on 2' 0" centers.`)
+    expect list.contains(`Cut the 1" ridge board 8' 2" long.`)
+    expect list.contains(`NORTH-EAST HIP  4" thick`)
+    expect list.contains(`WEST FACE  7.5 in 12, overhang 0"`)
+  })
+}
+
+test "the list says when a roof takes an unusual shape" with scenarios {
+  with_tool(() => {
+    expect list_for("--length 12ft --width 12ft --pitch 10").contains("The hips meet at a point")
+    expect list_for("--length 12ft --width 20ft --pitch 10")
+      .contains(`The ridge runs south to north, for 8' 0" between the hip lines.`)
+    expect list_for("--length 3ft --width 2ft --pitch 6")
+      .contains("No jacks at the north-east corner")
+    expect list_for("--length 20ft --width 12ft --pitch 6 --east 6.1")
+      .contains(`Shift it less than 1/32" off the hip line, toward the north face.`)
+    expect list_for("--length 20ft --width 12ft --pitch 4 --east 12")
+      .contains("Its top is one cut, against the north face's common.")
+    expect list_for("--length 30ft --width 12ft --pitch 12 --east 4")
+      .contains("Its top is one cut, against the east face's common.")
+  })
+}
+
+test "a bad option is named" with scenarios {
+  with_tool(() => {
+    expect run_command("--length 30 --width 20ft --pitch 6")
+      == bad_option("--length 30 needs a unit, as in 24ft, 24ft6in or 294in")
+    expect run_command("--length 30ft --width 20ft --pitch 6 --hip 0")
+      == bad_option(`--hip 0 has to be at least 1/16"`)
+    expect run_command("--length 30ft --width 20ft --north 6 --south 6 --east 9")
+      == bad_option("the west face needs a pitch. Give --west or --pitch")
+    expect run_command("--length 30ft --width 20ft --pitch 6 --pitch 9").exit_code == 2
+    expect run_command("").exit_code == 2
+  })
+}
+
+table Refused | arguments: Str          | reason: Str | advice: Str {
+  overlap     | "--pitch 6 --spacing 1" | `Rafters that are 1 1/2" thick would overlap on 1" centers.`
+    | "Widen --spacing, or use a thinner --rafter."
+  ridge       | "--pitch 6 --north 240 --south 0.5"
+    | `The north face reaches the peak only 1/2" in from its wall, so the ridge board leaves no room for its rafters.`
+    | "Lower the north pitch, raise the one opposite, or use a thinner --ridge."
+  hip         | "--pitch 1 --east 60"
+    | `The east face reaches the peak so soon that the north face's first common is centered 2" from their corner. It has to be more than 2 1/4" away for the hip to cross the wall beside it.`
+    | "Lower the east pitch, or use a thinner --hip or --rafter."
+  jack        | "--pitch 1 --east 24"
+    | "The east face is so much steeper than the south face that its longest jack would run into the south face's common before it met the hip."
+    | "Bring the two pitches closer, widen --spacing, or use a thinner --rafter."
+}
+
+test "an impossible roof gets a reason and advice, and no list" with scenarios {
+  with_tool(() => {
+    for roof in Refused.all {
+      expect run_command("--length 30ft --width 20ft {roof.arguments}") == CommandResult {
+        exit_code: 1,
+        stderr: "hiproof: this roof can't be framed.\n{roof.reason}\n{roof.advice}\n",
+      }
+    }
+  })
+}

@@ -1,0 +1,144 @@
+// Writes the cutting list.
+
+import unicode { Align }
+import ./format { angle, length }
+import ./framing { Commons, CornerJacks, FaceFraming, Framing, Hip }
+import ./hip_cuts { Place }
+import ./measure { Dimension }
+import ./roof { Face, Roof, neighbors }
+
+const marks_per_line = 6
+
+const key = """
+  HOW TO READ THIS
+    length    Along the top edge, from the tail cut to the top cut. Allow stock for their slant.
+    long      A jack's long point is on the side away from the corner.
+    heel      From the top cut (a jack's long point) to the outside of the wall. Leave the same
+              plumb height above the seat there on every rafter, and on a hip's beveled edges.
+              Clip the corner of the plates to clear the hip's heel.
+    center    From the building's corner, along the wall. A minus is out in the overhang.
+    miter     With the timber on its wide side, swing the saw this far off square.
+    bevel     Tilt the blade this far. If it won't go, mark both sides and cut by hand.
+    hip line  Where the two faces meet, from the building's corner up to the ridge.
+
+  """
+
+// Lines up the rows' cells, to the right after the first `labels` of them.
+fn table_of(rows: [List<Text>], labels: Size) -> Text {
+  alignments = List.filled_by(rows[0].size, i => if i < labels { Align.left } else { Align.right })
+  unicode.format_table(rows, alignments).lines().map(line => "    {line}\n").join("")
+}
+
+fn given(dimension: Dimension) -> Text { length(F64(dimension)) }
+
+fn corner_name(a: Face, b: Face) -> Text {
+  if a is :north | :south { "{a.name}-{b.name}" } else { "{b.name}-{a.name}" }
+}
+
+fn summary(roof: Roof, framing: Framing) -> Text {
+  Framing { ridge, board, eave_drop, .. } = framing
+  (start, end) = neighbors(ridge.sides.0)
+  top = if ridge.length == 0.0 {
+    "The hips meet at a point, so the ridge board is only a block, set {start.name} to {end.name}."
+  } else {
+    "The ridge runs {start.name} to {end.name}, for {length(ridge.length)} between the hip lines."
+  }
+
+  """
+    ROOF  {given(roof.length)} west to east by {given(roof.width)} south to north
+      Rafters are {given(roof.rafter_thickness)} thick, on {given(roof.spacing)} centers.
+      {top}
+      Cut the {given(roof.ridge_thickness)} ridge board {length(board.length)} long.
+      It starts {length(board.start)} in from the {start.name} wall, in line with that face's common.
+      From the rafters' tops at the walls, the peak is {length(ridge.peak)} up,
+      the ridge board's top is {length(board.height)} up, and the eaves are {length(eave_drop)} down.
+
+    """
+}
+
+fn commons_section(face: Face, commons: Commons) -> Text {
+  marks = commons.centers.chunks(marks_per_line).map(line => line.map(length))
+  "  {commons.centers.size.with_noun("common", "commons")}: length {length(commons.length)}, "
+    + "heel {length(commons.heel)}, miter {angle(commons.miter)}, no bevel\n"
+    + "  centered from the {corner_name(face, neighbors(face).0)} corner at\n"
+    + table_of(marks, labels: 0)
+}
+
+fn jacks_section(face: Face, row: CornerJacks) -> Text {
+  corner = corner_name(face, row.neighbor)
+  if row.jacks.is_empty() { return "  No jacks at the {corner} corner\n" }
+
+  var rows: List<List<Text>> = [["center", "long", "short", "heel"]]
+  for jack in row.jacks {
+    heel = jack.heel.map(length) else "no seat"
+    rows.push([length(jack.center), length(jack.long), length(jack.short), heel])
+  }
+
+  "  {row.jacks.size.with_noun("jack", "jacks")} at the {corner} corner: "
+    + "miter {angle(row.cut.miter)}, bevel {angle(row.cut.bevel)}\n"
+    + table_of(rows, labels: 0)
+}
+
+fn face_section(roof: Roof, framed: FaceFraming) -> Text {
+  face = framed.face
+  pitch = roof.pitch(face).text().without_trailing_zeros()
+  "{face.name.upper_ascii()} FACE  {pitch} in 12, overhang {length(framed.overhang)}\n"
+    + commons_section(face, framed.commons)
+    + framed.corners.map(row => jacks_section(face, row)).join("")
+}
+
+fn shift_line(hip: Hip) -> Text {
+  side = hip.place.side
+  if side.slope == side.other { return "Center it on the hip line." }
+  toward = if side.shift() > 0.0 { hip.face } else { hip.neighbor }
+  shift = side.shift().abs()
+  distance = if shift < 1.0 / 32.0 { "less than 1/32\"" } else { length(shift) }
+  "Shift it {distance} off the hip line, toward the {toward.name} face."
+}
+
+fn top_line(hip: Hip) -> Text {
+  if hip.place.misses_own_common() {
+    "Its top is one cut, against the {hip.neighbor.name} face's common."
+  } else if hip.place.opposite().misses_own_common() {
+    "Its top is one cut, against the {hip.face.name} face's common."
+  } else {
+    "Its top is two cuts that meet in a point, between two commons."
+  }
+}
+
+fn hip_section(roof: Roof, hip: Hip) -> Text {
+  places = [hip.place, hip.place.opposite()]
+  rows = [
+    ["", "{hip.face.name} side", "{hip.neighbor.name} side"],
+    hip_row("length", places, place => length(place.edge().length)),
+    hip_row("heel", places, place => length(place.edge().heel)),
+    hip_row("corner to side, along wall", places, place => length(place.side.wall_crossing())),
+    hip_row("top miter", places, place => angle(place.edge().top.miter)),
+    hip_row("top bevel", places, place => angle(place.edge().top.bevel)),
+    hip_row("tail miter", places, place => angle(place.edge().tail.miter)),
+    hip_row("tail bevel", places, place => angle(place.edge().tail.bevel)),
+    hip_row("backing bevel", places, place => angle(place.side.backing().angle)),
+    hip_row("backing, across the top", places, place => length(place.side.backing().width)),
+    hip_row("backing, down the side", places, place => length(place.side.backing().depth)),
+  ]
+
+  "{corner_name(hip.face, hip.neighbor).upper_ascii()} HIP  {given(roof.hip_thickness)} "
+    + "thick, {length(hip.place.overall_length())} from point to point\n"
+    + "  {shift_line(hip)}\n"
+    + "  {top_line(hip)}\n"
+    + table_of(rows, labels: 1)
+}
+
+fn hip_row(label: Str, places: [Place], cell: fn(Place) -> Text) -> List<Text> {
+  var row: List<Text> = [label]
+  for place in places { row.push(cell(place)) }
+  row
+}
+
+pub fn cutting_list(roof: Roof, framing: Framing) -> Text {
+  var sections: List<Text> = [summary(roof, framing)]
+  for framed in framing.faces { sections.push(face_section(roof, framed)) }
+  for hip in framing.hips { sections.push(hip_section(roof, hip)) }
+  sections.push(key)
+  sections.join("\n")
+}
