@@ -1,0 +1,13 @@
+#!/bin/sh
+# Runs the roof with the most rafters that the limits allow, which is over two million.
+set -eu
+
+"$PROGRAM" --length 1000ft --width 1000ft --pitch 9 --overhang 1000ft \
+  --spacing 1/16 --rafter 1/16 --hip 1/16 --ridge 1/16 > out
+
+# A row spans 1,500 feet, less the two places nearest the tip of the hip, where no jack fits.
+[ "$(grep -c '^  287,998 jacks' out)" = 8 ]
+
+# No error has built up along a row. The last jack's long edge is 5/32" from the tip, and the hip
+# takes 0.044" of that. At 9 in 12 that leaves 0.14".
+[ "$(grep -c "^ *-999' 11 7/8\" *1/8\" *1/16\" *no seat\$" out)" = 8 ]
