@@ -11,3 +11,19 @@
 4. No two timbers are given the same space, and no two rafters on a face are further apart than the spacing.
 5. A measurement is taken exactly as I typed it, or else refused.
 6. A roof that can't be framed gets an explanation, and no cutting list.
+
+## Other rules
+- The ridge runs between whichever two opposite faces meet lower, even if that's across the building's shorter way. If all four meet at a point, the ridge board is a block as long as a rafter is thick.
+- The ridge board is centered under the peak and isn't backed. It's set low enough to clear the steeper of its two faces, and ends flush with the outer sides of the first and last commons.
+- Commons are spaced from the ridge's west or south end, and the short bay comes last. One that would overlap the last common stands against it. If there's no room even for that, it's left out, which is the one exception to rule 4 and takes a spacing under twice the rafters' thickness.
+- A ridge that's shorter than a rafter is thick has one common on each side, in its middle.
+- Each end face has one common, in line with the ridge. Jacks are spaced from the nearest common toward the corner, so those on the two sides of an unequal hip don't pair up.
+- Jacks carry on into the overhang for as long as their short point is above the eave, however small they get. One whose long point doesn't reach the wall is marked "no seat".
+- Commons have a plain plumb cut. Between unequal pitches, a top corner of one at the end of the ridge can stand a little above the next face, and the list doesn't give that trim.
+- When the pitches differ enough, a hip's whole top lands on one common, and gets one cut in place of two.
+- Tails are cut plumb. A hip's tail is cut to both eave lines.
+- The timbers' depth isn't asked for, so the list gives each birdsmouth's heel mark but not its seat.
+- A roof is refused if its rafters are thicker than their spacing, the ridge board reaches a wall, a hip can't cross the wall before it meets a common, or a jack would hit a common before the hip.
+- A length that's halfway between two sixteenths is rounded away from zero, though float error can tip an exact tie either way. Angles are printed to a tenth of a degree.
+- A fraction has to be a proper one in halves, quarters and so on to 64ths, a decimal has at most six places, and inches after feet are under 12. A pitch of `1/4` is refused, since it could mean rise over span: write `0.25` or `1/4:12`.
+- Giving an option twice is an error.
