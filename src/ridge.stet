@@ -47,6 +47,8 @@ fn common_centers(length: i128, spacing: i128, thickness: i128) -> List<i128> {
   while length - center > spacing and length - center >= 2 * thickness {
     invariant centers.first() == 0 and centers.last() == center
     invariant 0 <= center <= length - thickness
+
+    // The bays so far are sound, and the line above leaves room for the last common.
     invariant has_sound_bays(centers, spacing, thickness)
 
     center = min(center + spacing, length - thickness)
