@@ -222,7 +222,7 @@ type Timber = Inches where 0.75 <= it <= 3.5
 type Spacing = Inches where 12 <= it <= 48
 type Overhang = Inches where 0 <= it <= 36
 
-test "an ordinary roof is never refused, and goes together" (
+test "an ordinary roof goes together, and is only refused for very unequal pitches" (
   walls: (Wall, Wall),
   rises: [Rise; 4],
   timbers: [Timber; 3],
@@ -240,7 +240,13 @@ test "an ordinary roof is never refused, and goes together" (
     ridge_thickness: timbers[2],
   }
 
-  assemble(roof, frame(roof))
+  framing = frame(roof) catch reason {
+    expect reason is :jack_misses_hip(face, neighbor)
+      and roof.pitch(face) > roof.pitch(neighbor) * 4
+    return
+  }
+
+  assemble(roof, framing)
 }
 
 // These have pyramids, ridges shorter than a rafter is thick, and roofs on the edge of refusal.

@@ -60,3 +60,11 @@ test "a jack that would hit a common is refused, until the spacing is wider" {
   expect frame(house) fails Impossible.jack_misses_hip(:east, :south)
   expect frame(Roof { ..house, spacing: 24 }).of(:east).corners[0].jacks.size == 4
 }
+
+// The jack's long point stops 1.729" short of the apex, and the common takes up 1.75" of that.
+test "thick rafters on close centers make a jack hit a common at milder pitches" {
+  house = Roof { ..plain_roof(360, 240, sides: 3, ends: 18), spacing: 12, rafter_thickness: 3.5 }
+  expect frame(Roof { ..house, hip_thickness: 0.75 }) fails Impossible.jack_misses_hip(
+    :east, :south,
+  )
+}
