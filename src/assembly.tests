@@ -90,6 +90,12 @@ fn place_board(roof: Roof, framing: Framing) -> Outline {
   expect is_close(height_at(roof, corner.point(middle, center)), framing.ridge.peak)
     or framing.ridge.length < F64(roof.rafter_thickness)
 
+  // One edge of its top is in a side face, and the other isn't above the opposite one.
+  span = F64(roof.wall_length(corner.neighbor))
+  over_near_edge = slope_of(roof, face) * (center - half)
+  over_far_edge = slope_of(roof, framing.ridge.sides.1) * (span - center - half)
+  expect is_close(framing.board.height, min(over_near_edge, over_far_edge))
+
   [(start, -half), (end, -half), (end, half), (start, half)].map(
     ((along, across)) => corner.point(along, center + across)
   )

@@ -1,5 +1,6 @@
 import ./examples { plain_roof }
 import ./format
+import ./measure { Inches }
 import ./roof { Pitches }
 
 fn Framing.of(self, face: Face) -> FaceFraming { @faces[Int(face)] }
@@ -13,6 +14,19 @@ test "commons stop at the ridge board, which is a rafter longer than the ridge" 
   expect framing.of(:north).commons.centers.map(format.length).join(" ")
     == `10' 0" 11' 4" 12' 8" 14' 0" 15' 4" 16' 8" 18' 0"`
   expect framing.of(:east).commons.centers.map(format.length) == [`10' 0"`]
+}
+
+// Faces of 12 and 6 in 12 meet 80" above a span of 240". The edge of a 3 1/2" board is 1 3/4" from
+// the peak, where the steeper face is as much lower. The steep ends don't come into it.
+test "the ridge board clears its steeper side, whichever that is, by its own thickness" {
+  (length, width, pitches) = each(
+    (Inches(360), Inches(240), Pitches { north: 12, east: 18, south: 6, west: 18 }),
+    (Inches(360), Inches(240), Pitches { north: 6, east: 18, south: 12, west: 18 }),
+    (Inches(240), Inches(360), Pitches { north: 18, east: 12, south: 18, west: 6 }),
+    (Inches(240), Inches(360), Pitches { north: 18, east: 6, south: 18, west: 12 }),
+  )
+  roof = Roof { ..plain_roof(length, width, 6, 6), pitches, ridge_thickness: 3.5 }
+  expect format.length(frame(roof).board.height) == `6' 6 1/4"`
 }
 
 test "between equal pitches, all eight rows of jacks are the same" {
