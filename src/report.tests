@@ -1,4 +1,27 @@
+import ./hip { Side }
 import ./roof { Pitches }
+
+// Slopes of 3/4 and 1 have squares of 9 to 16, so the shift is 7/50 of the thickness.
+fn shift_for(thickness: F64) -> Text {
+  side = Side { slope: 0.75, other: 1.0, thickness }
+  place = Place { side, stop: 60.0, other_stop: 80.0, eave_drop: 0.0 }
+  line = shift_line(Hip { face: :north, neighbor: :east, place })
+  expect shift_line(Hip { face: :east, neighbor: :north, place: place.opposite() }) == line
+  line
+}
+
+test "a small shift is given in sixteenths, unless it would round to nothing" {
+  (thickness, shift) = each(
+    (0.0625, `less than 1/32"`),
+    (0.2232, `less than 1/32"`),
+    (0.2233, `1/16"`),
+    (0.6696, `1/16"`),
+    (0.6697, `1/8"`),
+    (1.5, `3/16"`),
+    (1.75, `1/4"`),
+  )
+  expect shift_for(thickness) == "Shift it {shift} off the hip line, toward the north face."
+}
 
 test "at the limits of every measurement, a roof is listed or explained without a panic" {
   roof = Roof {
