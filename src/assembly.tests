@@ -4,6 +4,7 @@
 import ./framing { FaceFraming, Framing, Hip, frame }
 import ./measure { Inches }
 import ./roof { Face, Pitches, Roof, neighbors }
+import ./sheet { Sheet }
 
 const tolerance = 1e-6
 
@@ -211,6 +212,7 @@ fn check_bays(roof: Roof, framed: FaceFraming) {
 }
 
 fn assemble(roof: Roof, framing: Framing) {
+  _ = Sheet.of(roof, framing)
   board = place_board(roof, framing)
   bearers = [board] + framing.faces.flat_map(framed => place_commons(roof, framed, board))
   hips = framing.hips.map(hip => place_hip(roof, hip, framing.eave_drop, bearers))
