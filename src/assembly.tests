@@ -1,10 +1,10 @@
-// Builds each roof as a carpenter would, from the lengths, marks and angles alone, and checks that
-// the pieces meet and don't overlap. It uses none of the formulas that produced them.
+// Builds each roof as a carpenter would, from its cutting list alone, and checks that the pieces
+// meet and don't overlap. It uses none of the formulas that produced the list.
 
-import ./framing { FaceFraming, Framing, Hip, frame }
+import ./framing { FaceFraming, frame }
 import ./measure { Inches }
 import ./roof { Face, Pitches, Roof, neighbors }
-import ./sheet { Sheet }
+import ./sheet { ListedHip, ListedRidge, ListedSide, Sheet }
 
 const tolerance = 1e-6
 
@@ -81,24 +81,35 @@ fn height_at(roof: Roof, point: Point) -> F64 {
   )
 }
 
-fn place_board(roof: Roof, framing: Framing) -> Outline {
-  face = framing.ridge.sides.0
-  corner = Corner { roof, face, neighbor: neighbors(face).0 }
-  center = framing.ridge.peak / slope_of(roof, face)
-  half = F64(roof.ridge_thickness) / 2.0
-  (start, end) = (framing.board.start, framing.board.start + framing.board.length)
-  middle = (start + end) / 2.0
-  expect is_close(height_at(roof, corner.point(middle, center)), framing.ridge.peak)
-    or framing.ridge.length < F64(roof.rafter_thickness)
+// The board goes in from the wall that the list names, in line with that face's common.
+fn place_board(roof: Roof, sheet: Sheet) -> Outline {
+  ListedRidge { start_wall, end_wall, length, peak, board } = sheet.ridge
+  (first, last) = neighbors(start_wall)
+  corner = Corner { roof, face: start_wall, neighbor: first }
+  [center] = sheet.faces[Int(start_wall)].commons.centers else panic("an end has one common")
 
-  // One edge of its top is in a side face, and the other isn't above the opposite one.
-  span = F64(roof.wall_length(corner.neighbor))
-  over_near_edge = slope_of(roof, face) * (center - half)
-  over_far_edge = slope_of(roof, framing.ridge.sides.1) * (span - center - half)
-  expect is_close(framing.board.height, min(over_near_edge, over_far_edge))
+  // Both ends of the ridge are at the peak, where three faces meet.
+  span = F64(roof.wall_length(start_wall))
+  apex = peak / slope_of(roof, start_wall)
+  expect length >= 0.0 and not [start_wall, first, last].has(end_wall)
+  expect is_close(slope_of(roof, first) * center, peak)
+  expect is_close(slope_of(roof, last) * (span - center), peak)
+  expect is_close(slope_of(roof, end_wall) * (F64(roof.wall_length(first)) - apex - length), peak)
+
+  // One edge of the board's top is in a side face, and the other isn't above the opposite one.
+  half = F64(roof.ridge_thickness) / 2.0
+  over_first_edge = slope_of(roof, first) * (center - half)
+  over_last_edge = slope_of(roof, last) * (span - center - half)
+  expect is_close(board.height, min(over_first_edge, over_last_edge))
+
+  // Its ends are flush with the outer sides of the first and last commons.
+  (start, end) = (board.start, board.start + board.length)
+  marks = sheet.faces[Int(first)].commons.centers
+  expect is_close(start, marks[0] - F64(roof.rafter_thickness) / 2.0)
+  expect is_close(end, marks[marks.size - 1] + F64(roof.rafter_thickness) / 2.0)
 
   [(start, -half), (end, -half), (end, half), (start, half)].map(
-    ((along, across)) => corner.point(along, center + across)
+    ((inward, across)) => corner.point(center + across, inward)
   )
 }
 
@@ -114,24 +125,50 @@ fn place_commons(roof: Roof, framed: FaceFraming, board: Outline) -> List<Outlin
   commons.centers.map(center => corner.rafter(center, tail, top, top))
 }
 
-// `bearers` are the commons and the ridge board.
-fn place_hip(roof: Roof, hip: Hip, eave_drop: F64, bearers: [Outline]) -> Outline {
-  corner = Corner { roof, face: hip.face, neighbor: hip.neighbor }
-  (slope, other) = (slope_of(roof, hip.face), slope_of(roof, hip.neighbor))
-  (near, far) = (hip.place.edge(), hip.place.opposite().edge())
+// Marks a side's bevel on the uncut timber, whose top is level across and holds the hip line. Both
+// marks have to be in that side's face, all along the hip, and the angle has to join them.
+// `width` is from the hip line to this side.
+fn check_backing(roof: Roof, side: ListedSide, neighbor: Face, width: F64) {
+  slope = slope_of(roof, side.face)
+  turn = slope_of(roof, neighbor).atan2(slope)
+  tilt = side.edge.top.miter
+  for along in [0.0, side.edge.heel] {
+    for (across, down) in [(width - side.backing.width, 0.0), (width, side.backing.depth)] {
+      up = along * tilt.cos() + down * tilt.sin()
+      height = along * tilt.sin() - down * tilt.cos()
+      expect is_close(height, slope * (up * turn.sin() - across * turn.cos()))
+    }
+  }
+
+  expect is_close(side.backing.angle, side.backing.depth.atan2(side.backing.width))
+}
+
+// `commons` has each face's, in the order of `Face.all`.
+fn place_hip(
+  roof: Roof,
+  hip: ListedHip,
+  eave_drop: F64,
+  board: Outline,
+  commons: [List<Outline>],
+) -> Outline {
+  corner = Corner { roof, face: hip.near.face, neighbor: hip.far.face }
+  (slope, other) = (slope_of(roof, hip.near.face), slope_of(roof, hip.far.face))
+  (near, far) = (hip.near.edge, hip.far.edge)
   thickness = F64(roof.hip_thickness)
 
   // Points on the hip are given by a plan distance up the hip line, and one across it.
   turn = other.atan2(slope)
-  near_side = hip.place.side.shift() + thickness / 2.0
+  near_side = hip.shift + thickness / 2.0
   far_side = near_side - thickness
   expect is_close(near.top.miter.tan(), slope * turn.sin())
   expect [far.top, near.tail, far.tail].all(cut => is_close(cut.miter, near.top.miter))
 
-  // Each side's heel mark goes over its wall.
+  // Each side's heel mark goes over the mark on its wall.
+  expect is_close(hip.near.wall_crossing * turn.sin(), near_side)
+  expect is_close(hip.far.wall_crossing * turn.cos(), -far_side)
   per_length = near.top.miter.cos()
-  near_top = near_side / turn.tan() + near.heel * per_length
-  far_top = -far_side * turn.tan() + far.heel * per_length
+  near_top = hip.near.wall_crossing * turn.cos() + near.heel * per_length
+  far_top = hip.far.wall_crossing * turn.sin() + far.heel * per_length
   near_tail = near_top - near.length * per_length
   far_tail = far_top - far.length * per_length
   expect near.heel > 0.0 and far.heel > 0.0
@@ -141,16 +178,16 @@ fn place_hip(roof: Roof, hip: Hip, eave_drop: F64, bearers: [Outline]) -> Outlin
   expect is_close(tip, far_tail + far_side * far.tail.bevel.tan())
 
   (near_cheek, far_cheek) = (near.top.bevel.tan(), far.top.bevel.tan())
-  is_single = hip.place.misses_own_common() or hip.place.opposite().misses_own_common()
-  nose = if is_single {
+  nose = if hip.one_cut_against is not none {
     expect is_close((near_top - far_top).abs(), thickness * near_cheek) and near.top == far.top
     if near_top > far_top { (near_top, near_side) } else { (far_top, far_side) }
   } else {
     inward = (far_top - near_top + thickness * far_cheek) / (near_cheek + far_cheek)
+    expect -tolerance < inward < thickness + tolerance
     (near_top + inward * near_cheek, near_side - inward)
   }
 
-  expect is_close(nose.0 - tip, hip.place.overall_length() * per_length)
+  expect is_close(nose.0 - tip, hip.length * per_length)
 
   outline = [
     (near_top, near_side),
@@ -163,15 +200,23 @@ fn place_hip(roof: Roof, hip: Hip, eave_drop: F64, bearers: [Outline]) -> Outlin
     corner.point(up * turn.cos() + across * turn.sin(), up * turn.sin() - across * turn.cos())
   })
 
-  expect outline[..3].all(point => bearers.any(bearer => touches(point, bearer)))
+  // Each top cut bears on the common that the list names, or on the board's end that's flush with
+  // it.
+  for (ends, own_face) in [(outline[0..2], hip.near.face), (outline[1..3], hip.far.face)] {
+    bearers = commons[Int(hip.one_cut_against else own_face)] + [board]
+    expect ends.all(point => bearers.any(bearer => touches(point, bearer)))
+  }
+
   expect outline[3..].all(point => is_close(height_at(roof, point), -eave_drop))
 
   // The tails are square across the timber and equally high, so the edges are level. Each bevel
   // takes its edge down to the roof from the hip line.
   expect is_close(near_tail, far_tail)
   fall = near_tail * near.top.miter.tan() + eave_drop
-  expect is_close(near_side * hip.place.side.backing().angle.tan(), fall * per_length)
-  expect is_close(-far_side * hip.place.side.opposite().backing().angle.tan(), fall * per_length)
+  expect is_close(near_side * hip.near.backing.angle.tan(), fall * per_length)
+  expect is_close(-far_side * hip.far.backing.angle.tan(), fall * per_length)
+  check_backing(roof, hip.near, hip.far.face, near_side)
+  check_backing(roof, hip.far, hip.near.face, -far_side)
   outline
 }
 
@@ -211,17 +256,25 @@ fn check_bays(roof: Roof, framed: FaceFraming) {
   expect centers[0] < slack and wall - centers[centers.size - 1] < slack
 }
 
-fn assemble(roof: Roof, framing: Framing) {
-  _ = Sheet.of(roof, framing)
-  board = place_board(roof, framing)
-  bearers = [board] + framing.faces.flat_map(framed => place_commons(roof, framed, board))
-  hips = framing.hips.map(hip => place_hip(roof, hip, framing.eave_drop, bearers))
-  timbers = bearers + hips + framing.faces.flat_map(framed => place_jacks(roof, framed, hips))
+fn assemble(roof: Roof, sheet: Sheet) {
+  expect sheet.faces.map(framed => framed.face) == Face.all and sheet.hips.size == 4
+  expect sheet.faces.all(framed => {
+    is_close(framed.overhang * slope_of(roof, framed.face), sheet.eave_drop)
+  })
+
+  expect sheet.faces.map(framed => framed.overhang).max() is some(longest)
+    and is_close(longest, F64(roof.overhang))
+
+  board = place_board(roof, sheet)
+  commons = sheet.faces.map(framed => place_commons(roof, framed, board))
+  hips = sheet.hips.map(hip => place_hip(roof, hip, sheet.eave_drop, board, commons))
+  jacks = sheet.faces.flat_map(framed => place_jacks(roof, framed, hips))
+  timbers = [board] + commons.flat_map(row => row) + hips + jacks
   for i, timber in timbers {
     expect timbers[..i].all(earlier => gap(timber, earlier) > -tolerance)
   }
 
-  for framed in framing.faces { check_bays(roof, framed) }
+  for framed in sheet.faces { check_bays(roof, framed) }
 }
 
 type Wall = Inches where 96 <= it <= 400
@@ -254,7 +307,7 @@ test "an ordinary roof goes together, and is only refused for very unequal pitch
     return
   }
 
-  assemble(roof, framing)
+  assemble(roof, Sheet.of(roof, framing))
 }
 
 // These have pyramids, ridges shorter than a rafter is thick, and roofs on the edge of refusal.
@@ -284,7 +337,7 @@ test "an odd roof goes together unless it's refused" {
             continue
           }
 
-          assemble(roof, framing)
+          assemble(roof, Sheet.of(roof, framing))
           built += 1
         }
       }
