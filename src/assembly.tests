@@ -1,7 +1,10 @@
 // Builds each roof as a carpenter would, from its cutting list alone, and checks that the pieces
 // meet and don't overlap. It uses none of the formulas that produced the list.
 
+import random
+import ./examples { plain_roof }
 import ./framing { FaceFraming, frame }
+import ./impossible { Impossible }
 import ./measure { Inches }
 import ./roof { Face, Pitches, Roof, neighbors }
 import ./sheet { ListedHip, ListedRidge, ListedSide, Sheet }
@@ -249,11 +252,32 @@ fn check_bays(roof: Roof, framed: FaceFraming) {
     + framed.commons.centers
     + framed.corners[1].jacks.map(jack => wall - jack.center)
   spacing = F64(roof.spacing) + tolerance
-  for i in 1..centers.size { expect centers[i] - centers[i - 1] < spacing }
+  for i in 1..centers.size {
+    // The one exception is between the last two commons, where there's no room for a rafter.
+    is_last_bay = i == framed.corners[0].jacks.size + framed.commons.centers.size - 1
+    bay = centers[i] - centers[i - 1]
+    expect bay < spacing or (is_last_bay and bay < 2.0 * F64(roof.rafter_thickness))
+  }
 
   // The next one at either end wouldn't clear the hip and its own thickness.
   slack = spacing + F64(roof.hip_thickness) + F64(roof.rafter_thickness) / 2.0
   expect centers[0] < slack and wall - centers[centers.size - 1] < slack
+}
+
+// A row of jacks only ends where the next one wouldn't clear the hip's side at the eave.
+fn check_row_is_full(roof: Roof, sheet: Sheet, side: ListedSide, neighbor: Face) {
+  framed = sheet.faces[Int(side.face)]
+  marks = framed.commons.centers
+  (row, common) = if neighbor == neighbors(side.face).0 {
+    (framed.corners[0], marks[0])
+  } else {
+    (framed.corners[1], F64(roof.wall_length(side.face)) - marks[marks.size - 1])
+  }
+
+  last = row.jacks.last().map(jack => F64(jack.center)) else common
+  hip_at_eave = side.wall_crossing - sheet.eave_drop / slope_of(roof, neighbor)
+  expect row.neighbor == neighbor
+  expect last - F64(roof.spacing) - F64(roof.rafter_thickness) / 2.0 < hip_at_eave + tolerance
 }
 
 fn assemble(roof: Roof, sheet: Sheet) {
@@ -275,6 +299,73 @@ fn assemble(roof: Roof, sheet: Sheet) {
   }
 
   for framed in sheet.faces { check_bays(roof, framed) }
+  for hip in sheet.hips {
+    check_row_is_full(roof, sheet, hip.near, hip.far.face)
+    check_row_is_full(roof, sheet, hip.far, hip.near.face)
+  }
+}
+
+// How high a face and the one opposite would meet, if the other two weren't there.
+fn meeting_height(roof: Roof, face: Face) -> F64 {
+  (slope, opposite) = (slope_of(roof, face), slope_of(roof, Face.all[(Int(face) + 2) % 4]))
+  F64(roof.wall_length(neighbors(face).0)) * slope * opposite / (slope + opposite)
+}
+
+fn peak_of(roof: Roof) -> F64 {
+  min(meeting_height(roof, :north), meeting_height(roof, :east))
+}
+
+// From a face's corner with `neighbor` to the center of its nearest common.
+fn first_common(roof: Roof, face: Face, neighbor: Face) -> F64 {
+  apex = peak_of(roof) / slope_of(roof, neighbor)
+  top = F64(roof.wall_length(face)) * (1.0 - peak_of(roof) / meeting_height(roof, neighbor))
+  if top < F64(roof.rafter_thickness) - 1e-9 { apex + top / 2.0 } else { apex }
+}
+
+// Checks that what a refusal says is so, since refusing every roof would pass the other checks.
+fn check_refusal(roof: Roof, reason: Impossible) {
+  half_rafter = F64(roof.rafter_thickness) / 2.0
+  match reason {
+    :rafters_overlap(thickness, spacing) => {
+      expect (thickness, spacing) == (F64(roof.rafter_thickness), F64(roof.spacing))
+      expect thickness > spacing
+    }
+    :ridge_over_wall(face, run) => {
+      expect is_close(run * slope_of(roof, face), meeting_height(roof, face))
+      expect is_close(meeting_height(roof, face), peak_of(roof))
+      expect run <= F64(roof.ridge_thickness) / 2.0
+    }
+    :no_room_for_hip(face, neighbor, common, needed) => {
+      turn = slope_of(roof, neighbor).atan2(slope_of(roof, face))
+      expect is_close(common, first_common(roof, face, neighbor))
+      expect is_close(needed - half_rafter, F64(roof.hip_thickness) * turn.sin())
+      expect common <= needed
+    }
+    :jack_misses_hip(face, neighbor) => {
+      turn = slope_of(roof, neighbor).atan2(slope_of(roof, face))
+      long_edge = first_common(roof, face, neighbor) - F64(roof.spacing) + half_rafter
+      run = (long_edge - F64(roof.hip_thickness) * turn.sin()) * turn.tan()
+      expect run > first_common(roof, neighbor, face) - half_rafter - tolerance
+    }
+  }
+}
+
+// Assembles a roof, or else checks why it was refused and returns that.
+fn try_to_build(roof: Roof) -> Impossible? {
+  framing = frame(roof) catch reason {
+    check_refusal(roof, reason)
+    return reason
+  }
+
+  assemble(roof, Sheet.of(roof, framing))
+  none
+}
+
+fn build_ordinary(roof: Roof) {
+  if try_to_build(roof) is some(reason) {
+    expect reason is :jack_misses_hip(face, neighbor)
+      and roof.pitch(face) > roof.pitch(neighbor) * 4
+  }
 }
 
 type Wall = Inches where 96 <= it <= 400
@@ -301,13 +392,18 @@ test "an ordinary roof goes together, and is only refused for very unequal pitch
     ridge_thickness: timbers[2],
   }
 
-  framing = frame(roof) catch reason {
-    expect reason is :jack_misses_hip(face, neighbor)
-      and roof.pitch(face) > roof.pitch(neighbor) * 4
-    return
-  }
+  build_ordinary(roof)
+}
 
-  assemble(roof, Sheet.of(roof, framing))
+// Generated roofs seldom come this close to the edge.
+test "the most unequal of the ordinary roofs are built or rightly refused" {
+  house = plain_roof(360, 240, sides: 3, ends: 18)
+  build_ordinary(Roof {
+    ..house,
+    spacing: 12,
+    rafter_thickness: 3.5,
+    hip_thickness: each(0.75, 3.5),
+  })
 }
 
 // These have pyramids, ridges shorter than a rafter is thick, and roofs on the edge of refusal.
@@ -332,17 +428,55 @@ test "an odd roof goes together unless it's refused" {
             ridge_thickness,
           }
 
-          framing = frame(roof) catch _ {
-            refused += 1
-            continue
-          }
-
-          assemble(roof, Sheet.of(roof, framing))
-          built += 1
+          if try_to_build(roof) is none { built += 1 } else { refused += 1 }
         }
       }
     }
   }
 
   expect built > 50 and refused > 50
+}
+
+// Draws small and large values equally often. Half are whole sixteenths, so that there are ties.
+fn draw(edit rng: random.Rng, low: F64, high: F64) -> Inches {
+  inches = low * (high / low).pow(rng.float())
+  typed = if rng.below(2) == 0 { (inches * 16.0).round() / 16.0 } else { inches }
+  Inches.from_float(typed, :half_even) else panic("it's in range")
+}
+
+// The pitches and thicknesses go far beyond any real roof's. It has few rafters, to stay quick.
+fn wild_roof(edit rng: random.Rng) -> Roof {
+  (flattest, steepest) = if rng.below(2) == 0 { (0.0625, 240.0) } else { (2.0, 24.0) }
+  spacing = draw(edit rng, 1.0, 400.0)
+  bay = F64(spacing)
+  Roof {
+    length: draw(edit rng, bay, 12.0 * bay),
+    width: draw(edit rng, bay, 12.0 * bay),
+    pitches: Pitches {
+      north: draw(edit rng, flattest, steepest),
+      east: draw(edit rng, flattest, steepest),
+      south: draw(edit rng, flattest, steepest),
+      west: draw(edit rng, flattest, steepest),
+    },
+    overhang: draw(edit rng, 0.01, 3.0 * bay),
+    spacing,
+    rafter_thickness: draw(edit rng, 0.0625, 1.1 * bay),
+    hip_thickness: draw(edit rng, 0.0625, 2.0 * bay),
+    ridge_thickness: draw(edit rng, 0.0625, 2.0 * bay),
+  }
+}
+
+test "a wild roof goes together, or is refused for a reason that's true" (seed: u64) {
+  var rng = random.new(seed)
+  for _ in 0..5 { _ = try_to_build(wild_roof(edit rng)) }
+}
+
+test "wild roofs meet every refusal, and many are built" {
+  var rng = random.new(1)
+  outcomes = List.filled_by(400, _ => try_to_build(wild_roof(edit rng)))
+  expect outcomes.count(outcome => outcome is none) > 100
+  expect outcomes.any(outcome => outcome is some(:rafters_overlap(_, _)))
+  expect outcomes.any(outcome => outcome is some(:ridge_over_wall(_, _)))
+  expect outcomes.any(outcome => outcome is some(:no_room_for_hip(_, _, _, _)))
+  expect outcomes.any(outcome => outcome is some(:jack_misses_hip(_, _)))
 }
