@@ -395,6 +395,21 @@ test "an ordinary roof goes together, and is only refused for very unequal pitch
   build_ordinary(roof)
 }
 
+test "the roof that's listed in test/one_cut.txt goes together" {
+  roof = Roof {
+    length: 120,
+    width: 192,
+    pitches: Pitches { north: 9, east: 12, south: 16, west: 4 },
+    overhang: 10,
+    spacing: 24,
+    rafter_thickness: 1.75,
+    hip_thickness: 2.5,
+    ridge_thickness: 3.5,
+  }
+
+  expect try_to_build(roof) is none
+}
+
 // Generated roofs seldom come this close to the edge.
 test "the most unequal of the ordinary roofs are built or rightly refused" {
   house = plain_roof(360, 240, sides: 3, ends: 18)

@@ -2,6 +2,7 @@
 import server/scenarios { CommandResult, run_command }
 
 const unequal: [u8] = embed "../test/unequal.txt"
+const one_cut: [u8] = embed "../test/one_cut.txt"
 
 fn with_tool(scene: fn()) { scenarios.run(main, autostart: false, scene) }
 
@@ -20,6 +21,17 @@ test "the whole list, for a roof of unequal pitches" with scenarios {
     list =
       list_for("--length 18ft --width 10ft --pitch 6 --north 9 --east 12 --overhang 18 --hip 3")
     expect list.bytes == unequal
+  })
+}
+
+// Every option has a different value, so none can be taken for another.
+test "the whole list, for a ridge from south to north and hips with one cut" with scenarios {
+  with_tool(() => {
+    list = list_for(
+      "--length 10ft --width 16ft --north 9 --east 12 --south 16 --west 4 --spacing 2ft "
+        + "--overhang 10 --rafter 1-3/4 --hip 2-1/2 --ridge 3-1/2"
+    )
+    expect list.bytes == one_cut
   })
 }
 
