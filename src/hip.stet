@@ -57,7 +57,7 @@ pub fn Side.backing(self) -> Backing {
   plumb_fall = @slope * @slope / @diagonal()
 
   // The timber is tilted, so the fall is less when it's measured square to its top.
-  fall = plumb_fall / @hip_slope().hypot(1.0)
+  fall = plumb_fall / (1.0 + @hip_slope() * @hip_slope()).sqrt()
   Backing { angle: fall.atan(), width: @width(), depth: @width() * fall }
 }
 
@@ -74,4 +74,37 @@ pub proof fn edges_are_level(side: Side) {
 
   // The hip line never leaves the timber, so both faces have a bevel to bear on.
   claim near > 0.0, far > 0.0
+}
+
+// How far a mark on the uncut hip stands above this side's face. The mark is `across` from the hip
+// line toward this side, and `down` from the top, square to it. The top is level across and holds
+// the hip line, so the answer is the same all along the timber.
+spec fn Side.height_over_face(self, across: F64, down: F64) -> F64 {
+  (slope, other) = (@slope, @other)
+  diagonal = (slope * slope + other * other).sqrt()
+
+  // The hip line goes through (slope, other, slope * other), which gives the timber's tilt.
+  rise = slope * other / diagonal
+  per_run = (1.0 + rise * rise).sqrt()
+  up_the_hip = down * rise / per_run
+  y = (up_the_hip * other - across * slope) / diagonal
+  -down / per_run - slope * y
+}
+
+// Both of a bevel's marks lie in its face, to a millionth of an inch, so the cut between them does.
+// That holds for the other bevel too, since `side` is any side.
+pub proof fn bevel_is_flush(side: Side) {
+  spec edge = side.thickness / 2.0 + side.shift()
+  spec backing = side.backing()
+
+  claim side.height_over_face(across: edge - backing.width, down: 0.0).abs() <= 1e-6
+  claim side.height_over_face(across: edge, down: backing.depth).abs() <= 1e-6
+}
+
+// A hip is the same timber from either side, so its two bevels meet on its top.
+pub proof fn bevels_meet(side: Side) {
+  spec far = side.opposite()
+
+  claim (side.shift() + far.shift()).abs() <= 1e-9
+  claim (side.backing().width + far.backing().width - side.thickness).abs() <= 1e-9
 }
