@@ -1,5 +1,7 @@
 // The jack rafters that run from one wall up to one side of a hip. Lengths are in inches.
 
+part proofs/jacks
+
 import ./hip { Side, Thickness }
 import ./saw
 
@@ -39,22 +41,63 @@ fn Row.jack_at(self, center: Position) -> Jack {
 // hip above the eave. Each comes from its own position, and not from the jack before it.
 pub fn Row.jacks(self, common: Position, spacing: Thickness) -> List<Jack> {
   claim every i, jack in result { identical(jack, @jack_at(common - F64(i + 1) * spacing)) }
+  claim @is_full_row(result, common, spacing)
 
   var jacks = List<Jack>()
   loop {
+    invariant every i, jack in jacks { identical(jack, @jack_at(common - F64(i + 1) * spacing)) }
+    invariant every jack in jacks { @fits(jack) }
+    invariant are_spaced(jacks, common, spacing)
+    invariant jacks.size <= 1_000_000
+    invariant last_center(jacks, common) == common - F64(jacks.size) * spacing
+
     jack = @jack_at(common - F64(jacks.size + 1) * spacing)
+    proof one_bay_on(common, spacing, jacks.size)
+    proof a_jack_fits(self, jack.center)
+    proof no_room_without_wood(self, jack.center, last_center(jacks, common) - spacing)
     if jack.short <= 0.0 { return jacks }
     jacks.push(jack)
   }
 }
 
+// How far the point (x, y) is from the side of the shifted hip, in plan. It's negative inside it.
+spec fn Row.clearance(self, x: F64, y: F64) -> F64 {
+  (slope, other) = (@side.slope, @side.other)
+  from_hip_line = (other * x - slope * y) / (slope * slope + other * other).sqrt()
+  from_hip_line - (@side.thickness / 2.0 + @side.shift())
+}
+
 // Whether an edge that's `length` long, and starts at the eave at `x`, ends within a thousandth of
 // an inch of the side of the shifted hip.
 spec fn Row.touches_hip(self, x: F64, length: F64) -> Bool {
-  (slope, other) = (@side.slope, @side.other)
-  y = length / (1.0 + slope * slope).sqrt() - @overhang
-  from_hip_line = (other * x - slope * y) / (slope * slope + other * other).sqrt()
-  (from_hip_line - (@side.thickness / 2.0 + @side.shift())).abs() <= 0.001
+  y = length / (1.0 + @side.slope * @side.slope).sqrt() - @overhang
+  @clearance(x, y).abs() <= 0.001
+}
+
+// Whether a jack has wood along both edges, and both of them touch the hip.
+spec fn Row.fits(self, jack: Jack) -> Bool {
+  jack.short > 0.0
+    and @touches_hip(jack.center + @thickness / 2.0, jack.long)
+    and @touches_hip(jack.center - @thickness / 2.0, jack.short)
+}
+
+spec fn last_center(jacks: [Jack], common: F64) -> F64 {
+  if jacks.is_empty() { common } else { jacks[jacks.size - 1].center }
+}
+
+spec fn are_spaced(jacks: [Jack], common: F64, spacing: F64) -> Bool {
+  every i, jack in jacks {
+    (last_center(jacks[..i], common) - spacing - jack.center).abs() <= 1e-9
+  }
+}
+
+// Whether the jacks fit, every bay from the common on is the spacing, and the row only ends where
+// the tail of another jack wouldn't clear the hip.
+pub spec fn Row.is_full_row(self, jacks: [Jack], common: F64, spacing: F64) -> Bool {
+  next = last_center(jacks, common) - spacing
+  (every jack in jacks { @fits(jack) })
+    and are_spaced(jacks, common, spacing)
+    and @clearance(next - @thickness / 2.0, -@overhang) <= 0.001
 }
 
 // Wherever a jack stands, both its long point and its short point touch the hip.
