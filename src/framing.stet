@@ -77,6 +77,14 @@ fn Plan.run_to_board(self, face: Face) -> F64 {
 }
 
 fn Plan.board(self) -> RidgeBoard {
+  require 0.0 <= @ridge.peak <= 1e6  // The highest peak that the inputs allow is far lower.
+
+  // Neither edge of its top is above its face, and one of them is in it.
+  spec half = F64(@roof.ridge_thickness) / 2.0
+  spec over_first = @roof.slope(@ridge.sides.0) * (@run(@ridge.sides.0) - half)
+  spec over_second = @roof.slope(@ridge.sides.1) * (@run(@ridge.sides.1) - half)
+  claim (result.height - min(over_first, over_second)).abs() <= 1e-6
+
   (first, last) = neighbors(@ridge.sides.0)
   start = @run_to_board(first)
 
@@ -128,6 +136,10 @@ fn Plan.check_bearing(self) {
 }
 
 fn Plan.corner_jacks(self, face: Face, neighbor: Face) -> CornerJacks {
+  claim if succeeds {
+    result.neighbor == neighbor and @is_sound_row(face, @overhang(face), result)
+  }
+
   Place { side, other_stop, .. } = @place(face, neighbor)
   row = jacks.Row { side, thickness: F64(@roof.rafter_thickness), overhang: @overhang(face) }
   laid_out = row.jacks(@first_common(face, neighbor), F64(@roof.spacing))
@@ -148,8 +160,57 @@ fn Plan.face_framing(self, face: Face) -> FaceFraming {
   }
 }
 
+// The hip between two faces, from the measurements as they were given.
+spec fn side_between(roof: Roof, face: Face, neighbor: Face) -> Side {
+  Side {
+    slope: F64(roof.pitch(face)) / 12.0,
+    other: F64(roof.pitch(neighbor)) / 12.0,
+    thickness: F64(roof.hip_thickness),
+  }
+}
+
+// Whether `row` is a full row of the roof's rafters against its corner's hip, and none of them
+// reaches the common on the other face.
+spec fn Plan.is_sound_row(self, face: Face, overhang: F64, row: CornerJacks) -> Bool {
+  side = side_between(@roof, face, row.neighbor)
+  thickness = F64(@roof.rafter_thickness)
+  if not 0.0 <= overhang <= 12_001.0 { return false }
+
+  jacks.Row { side, thickness, overhang }.is_full_row(
+    row.jacks,
+    @first_common(face, row.neighbor),
+    F64(@roof.spacing),
+  )
+    and not any jack in row.jacks {
+      side.run_at(jack.center + thickness / 2.0) > @stop(row.neighbor, face)
+    }
+}
+
 // Fails with `Impossible` if the timbers don't fit together.
 pub fn frame(roof: Roof) -> Framing {
+  claim if roof.spacing < roof.rafter_thickness { fails }
+
+  // Every corner has a hip, which is shifted and backed for the two faces that it's listed with.
+  claim if succeeds {
+    result.hips.map(hip => (hip.face, hip.neighbor))
+        == [(:north, :east), (:south, :east), (:south, :west), (:north, :west)]
+      and every hip in result.hips {
+        identical(hip.place.side, side_between(roof, hip.face, hip.neighbor))
+      }
+  }
+
+  // Every face has a sound row of jacks at each of its ends.
+  claim if succeeds {
+    result.faces.map(framed => framed.face) == [:north, :east, :south, :west]
+      and every framed in result.faces {
+        framed.corners.size == 2
+          and (framed.corners[0].neighbor, framed.corners[1].neighbor) == neighbors(framed.face)
+          and every row in framed.corners {
+            Plan { roof, ridge: result.ridge }.is_sound_row(framed.face, framed.overhang, row)
+          }
+      }
+  }
+
   if roof.spacing < roof.rafter_thickness {
     fail Impossible.rafters_overlap(F64(roof.rafter_thickness), F64(roof.spacing))
   }
