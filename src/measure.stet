@@ -1,5 +1,7 @@
 // Reads the measurements that a carpenter types. They're kept exactly, and never rounded.
 
+part notation
+
 // Six decimal places hold every 64th of an inch.
 pub type Inches = Decimal(6)
 
@@ -21,12 +23,17 @@ pub table Problem | message: Str {
 
 // Reads 18 or 19.2, with no sign.
 fn decimal(text: Str) -> Inches? {
+  claim if result is some(inches) { is_decimal(text.bytes, inches.units) }
+  tested claim if result is some(inches) { digits_are_worth(text.bytes, inches.units) }
+
   if not text.bytes.all(byte => byte.is_digit() or byte == '.') { return none }
   Inches.read(text)
 }
 
 // Reads a fraction that's on a tape measure. Others, such as 11/2 for 1 1/2, are likely slips.
 fn fraction(text: Str) -> Inches? {
+  claim if result is some(inches) { is_fraction(text.bytes, inches.units) }
+
   (above, below) = text.cut('/')
   numerator = try above.parse_digits(10)
   denominator = try (try below).parse_digits(10)
@@ -36,6 +43,8 @@ fn fraction(text: Str) -> Inches? {
 
 // Reads 18, 1.5, 3/4, 1-1/2 or 1 1/2.
 fn number(text: Str) -> Inches? {
+  claim if result is some(inches) { is_number(text.bytes, inches.units) }
+
   if not text.has('/') { return decimal(text) }
   (whole, some(rest)) = text.cut(if text.has('-') { '-' } else { ' ' }) else return fraction(text)
   if whole.has('.') { return none }
@@ -44,6 +53,8 @@ fn number(text: Str) -> Inches? {
 
 // Reads feet, inches or both. A bare number is inches.
 fn feet_and_inches(text: Str) -> Inches? {
+  claim if result is some(inches) { is_length(text.bytes, inches.units) }
+
   spelled = text.replace("ft", "'").replace("in", `"`)
   (before, after) = spelled.trim().cut('\'')
   rest = after else return number(before.trim_suffix(`"`).trim())
@@ -58,22 +69,30 @@ fn feet_and_inches(text: Str) -> Inches? {
 
 // Reads a length that may be zero.
 pub fn distance(text: Str) -> Distance {
+  claim if succeeds { is_length(text.bytes, result.units) }
+
   inches = feet_and_inches(text) else fail Problem.not_a_length
   Distance.of(inches) else fail Problem.too_long
 }
 
 pub fn dimension(text: Str) -> Dimension {
+  claim if succeeds { is_length(text.bytes, result.units) }
+
   Dimension.of(distance(text)) else fail Problem.too_short
 }
 
 // Reads the length of a wall. It needs a unit, since someone who types 24 doesn't mean inches.
 pub fn wall(text: Str) -> Dimension {
+  claim if succeeds { is_length(text.bytes, result.units) }
+
   if number(text.trim()) is not none { fail Problem.no_unit }
   dimension(text)
 }
 
 // Reads 6, 7.5, 7-1/2, 6/12 or 6:12.
 pub fn pitch(text: Str) -> Pitch {
+  claim if succeeds { is_pitch(text.bytes, result.units) }
+
   typed = text.trim()
   rise = typed.strip_suffix("/12") else typed.strip_suffix(":12")
 

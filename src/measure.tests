@@ -66,6 +66,44 @@ test "a printed length reads back the same" (sixteenths: Sixteenths) {
   expect distance(format.length(F64(sixteenths) / 16.0)).units == sixteenths * 62_500
 }
 
+type Feet = Int where 0 <= it <= 999
+type WholeInches = Int where 0 <= it <= 11
+type Halvings = Int where 1 <= it <= 6
+type Millionths = Int where 0 <= it <= 999_999
+
+// The claims allow a reader to refuse anything, so these say what has to be accepted.
+test "feet, inches and any fraction on a tape are accepted, however they're spelled" (
+  feet: Feet,
+  inches: WholeInches,
+  halvings: Halvings,
+  above: u8,
+) {
+  denominator = 1 << halvings
+  numerator = Int(above) % denominator
+  millionths = (feet * 12 + inches) * 1_000_000 + numerator * 1_000_000 / denominator
+  for foot_mark in ["ft", "'", " ft ", "' ", "'-", "' - "] {
+    for joint in ["-", " "] {
+      for inch_mark in ["", "in", " in", `"`] {
+        typed = "{feet}{foot_mark}{inches}{joint}{numerator}/{denominator}{inch_mark}"
+        expect distance(typed).units == millionths
+      }
+    }
+  }
+}
+
+test "six decimal places are accepted, and a seventh isn't rounded off" (
+  whole: WholeInches,
+  places: Millionths,
+) {
+  typed = "{whole + 1}.{places.zero_pad(6)}"
+  millionths = (whole + 1) * 1_000_000 + places
+  expect dimension(typed).units == millionths and dimension("{typed}0").units == millionths
+  expect wall("{typed}ft").units == 12 * millionths
+  expect pitch(typed).units == millionths and pitch("{typed}/12").units == millionths
+  expect dimension("{typed}1") fails Problem.not_a_length
+  expect pitch("{typed}1") fails Problem.not_a_pitch
+}
+
 test "a pitch is the rise in 12" {
   expect pitch(each("6", "6/12", "6:12")) == 6
   expect pitch(each("7.5", "7-1/2", "7.5/12", "7 1/2:12")) == 7.5
