@@ -49,7 +49,28 @@ fn option<T>(name: Str, text: Str, parse: fn(Str) -> T fails measure.Problem) ->
   }
 }
 
+// Whether each of the roof's measurements is exactly what was typed for it.
+spec fn is_as_typed(roof: Roof, options: Options) -> Bool {
+  measure.is_length(options.length.bytes, roof.length.units)
+    and measure.is_length(options.width.bytes, roof.width.units)
+    and is_pitch_as_typed(roof.pitches.north, options.north, options.pitch)
+    and is_pitch_as_typed(roof.pitches.east, options.east, options.pitch)
+    and is_pitch_as_typed(roof.pitches.south, options.south, options.pitch)
+    and is_pitch_as_typed(roof.pitches.west, options.west, options.pitch)
+    and measure.is_length(options.overhang.bytes, roof.overhang.units)
+    and measure.is_length(options.spacing.bytes, roof.spacing.units)
+    and measure.is_length(options.rafter.bytes, roof.rafter_thickness.units)
+    and measure.is_length(options.hip.bytes, roof.hip_thickness.units)
+    and measure.is_length(options.ridge.bytes, roof.ridge_thickness.units)
+}
+
+spec fn is_pitch_as_typed(pitch: measure.Pitch, own: Text?, usual: Text?) -> Bool {
+  (own else usual) is some(text) and measure.is_pitch(text.bytes, pitch.units)
+}
+
 fn read_roof(options: Options) -> Roof {
+  claim if succeeds { is_as_typed(result, options) }
+
   usual = if options.pitch is some(text) {
     some(option("pitch", text, measure.pitch))
   } else {
@@ -83,6 +104,30 @@ fn pitch_of(face: Face, own: Text?, usual: measure.Pitch?) -> measure.Pitch {
 fn main() -> u8 {
   // No cutting list is printed unless the whole roof was framed.
   claim before io.write_stdout(_) { framing.frame returned _ }
+
+  // The roof that's framed is the one that was typed, and the list is that roof's.
+  claim before framing.frame(roof) {
+    any cli.read<Options>(_, _, _, _, _) returned options { is_as_typed(roof, options) }
+  }
+
+  claim before report.cutting_list(roof, framed) {
+    any framing.frame(given) returned answer {
+      identical(given, roof) and identical(answer, framed)
+    }
+  }
+
+  // A roof that can't be framed gets its explanation, and an exit code that says so.
+  claim every framing.frame(_) failed _ { result == 1 }
+  claim after framing.frame(_) failed reason {
+    any io.print_error(message) returned _ { message.ends_with(reason.explanation()) }
+  }
+
+  // All that it prints is that list, apart from --help.
+  claim before io.write_stdout(bytes) {
+    any report.cutting_list(_, _) returned list { bytes == list.bytes }
+  }
+
+  claim never uses Console except [io.write_stdout, cli.read, cli.report]
 
   options = cli.read<Options>("hiproof", reject_repeats: true) catch e { return cli.report(e) }
   roof = read_roof(options) catch e {
