@@ -29,6 +29,7 @@ test "what can't be read exactly is refused" {
     "1.0000001",
     "1/3",
     "1/0",
+    "1/128",
     "11/2",
     "-1/2",
     "1.5-1/2",
