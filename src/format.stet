@@ -50,7 +50,6 @@ pub fn length(inches: F64) -> Text {
 
   // After feet, even zero inches are written, so that 4' 0 1/2" isn't misread as 4 1/2 feet.
   whole = if tape.feet > 0 or tape.inches > 0 { "{tape.inches} " } else { "" }
-  prove "{feet}{whole}{tape.numerator}/{tape.denominator}".bytes == feet_text(tape)
   prove "{sign}{feet}{whole}{tape.numerator}/{tape.denominator}\"".bytes
     == sign.bytes + feet_text(tape) + ['"']
   "{sign}{feet}{whole}{tape.numerator}/{tape.denominator}\""

@@ -9,8 +9,6 @@ proof fn digits_read_back(n: Int) {
 
   claim decimal(n).parse_digits(10) == n, decimal(n).size > 0
   claim every byte in decimal(n) { '0' <= byte <= '9' }
-
-  number_reads_back(n, 0)
 }
 
 proof fn cuts_at(before: [u8], mark: u8, after: [u8]) {
