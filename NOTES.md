@@ -14,7 +14,7 @@
 
 ## Other rules
 - The ridge runs between whichever two opposite faces meet lower, even if that's across the building's shorter way. If all four meet at a point, the ridge board is a block as long as a rafter is thick.
-- The ridge board is centered under the peak and isn't backed. It's set low enough to clear the steeper of its two faces, and ends flush with the outer sides of the first and last commons.
+- The ridge board is centered under the peak and isn't backed. It's set low enough to clear the steeper of its two side faces, and ends flush with the outer sides of the first and last commons. The top of an end can stand a little above a steep end face, and the list doesn't give that trim.
 - Commons are spaced from the ridge's west or south end, and the short bay comes last. One that would overlap the last common stands against it. If there's no room even for that, it's left out, which is the one exception to rule 4 and takes a spacing under twice the rafters' thickness.
 - A ridge that's shorter than a rafter is thick has one common on each side, in its middle.
 - Each end face has one common, in line with the ridge. Jacks are spaced from the nearest common toward the corner, so those on the two sides of an unequal hip don't pair up.
@@ -25,5 +25,6 @@
 - The timbers' depth isn't asked for, so the list gives each birdsmouth's heel mark but not its seat.
 - A roof is refused if its rafters are thicker than their spacing, the ridge board reaches a wall, a hip can't cross the wall before it meets a common, or a jack would hit a common before the hip.
 - A length that's halfway between two sixteenths is rounded away from zero, though float error can tip an exact tie either way. Angles are printed to a tenth of a degree.
-- A fraction has to be a proper one in halves, quarters and so on to 64ths, a decimal has at most six places, and inches after feet are under 12. A pitch of `1/4` is refused, since it could mean rise over span: write `0.25` or `1/4:12`.
+- A fraction has to be a proper one in halves, quarters and so on to 64ths, a decimal has only zeros after its sixth place, and inches after feet are under 12. A pitch of `1/4` is refused, since it could mean rise over span: write `0.25` or `1/4:12`.
+- A hip's shift that would round to nothing is given as `less than 1/32"`, with its direction. Only a hip between equal pitches is centered on the hip line.
 - Giving an option twice is an error.

@@ -31,12 +31,24 @@ Write a length like `24ft`, `24ft6-1/2in`, `"24' 6 1/2\""`, `1-1/2` or `19.2`. A
 It exits with 1 for a roof that can't be framed, and says why and what to change. It exits with 2 for a bad option, and with 3 if the list couldn't be written.
 
 ## What's proved
-- The shift puts a hip's two edges at the same height, to a billionth of an inch, for any two pitches and any thickness.
-- Before rounding, a jack's long and short points both touch the side of the shifted hip, to a thousandth of an inch in plan. Each jack is worked out from its own place on the wall, so no error builds up along a row.
-- A length is rounded to the nearest sixteenth, and its feet, inches and fraction add up to that.
-- The commons along the ridge don't overlap, and no bay between them is wider than the spacing unless it has no room for a rafter.
+The numbers are those of the rules in NOTES.md.
 
-Giving those calculations the right measurements, and putting their answers in the right place in the list, is only tested.
+| Rule | Proved | Where the proof stops |
+|-|-|-|
+| 1 | The shift puts a hip's two edges at the same height, to a billionth of an inch. Each bevel's two marks, across the top and down the side, lie in its face to a millionth, and the two bevels meet. Each corner's hip has that corner's pitches and the thickness that was given. | The bevel's angle in degrees is only tested. |
+| 2 | Before rounding, every jack's long and short points touch the side of its corner's shifted hip, to a thousandth of an inch in plan. | Its saw angles, its heel mark and the overhang that it's measured from are only tested. |
+| 3 | The text that's written for a length reads back as the nearest sixteenth. Each jack is worked out from its own place on the wall, so no error builds up along a row. | Putting each figure in the right place in the list is only tested, and so is a shift of `less than 1/32"`. |
+| 4 | Every face has a row of jacks at each end. Its bays are the spacing, from the first common on, and it only ends where another jack wouldn't clear the hip. No jack reaches the other face's common. The commons along the ridge don't overlap, and no bay between them is wider than the spacing unless it has no room for a rafter. | The commons' layout is proved in whole numbers. Finding the ridge, turning that layout into marks on the walls, and where a row's first common stands are only tested. So is any overlap with a hip's ends or the ridge board. |
+| 5 | Each measurement of the roof that's framed is exactly what was typed for its option, as src/notation.stet defines that. | It takes the standard library's word for what a decimal's digits are worth, which a `tested claim` checks. That a good measurement is accepted, and that a likely slip such as `2ft12in` isn't, is only tested. |
+| 6 | The only list that's printed is the framed roof's. A roof that's refused gets its explanation and exit code 1, and no list. Rafters that are thicker than their spacing are refused. | Which other roofs are refused, and what the explanation says, are only tested. |
+
+The ridge board's height is proved too, given the peak: one edge of its top is in a side face, and the other isn't above the opposite one.
+
+The proofs cover the runs that finish. Freedom from crashes is tested at the limits of the measurements, and isn't proved. The ranges of numbers are checked at run time.
 
 ## What's only tested
-Saw angles, backing bevels, the lengths of hips, commons and the ridge board, how many jacks there are, reading measurements, and which roofs are refused. Besides examples that were worked by hand, src/assembly.tests builds generated roofs from their lengths, marks and angles, and checks that the timbers meet, lie in the roof's faces and don't overlap. Freedom from crashes is tested at the limits of the measurements, and isn't proved.
+The last column above, and the lengths and cuts of hips, commons and the ridge board. Besides examples that were worked by hand, and two whole lists in test/, these run on generated roofs, from ordinary ones to the limits of the pitches:
+- src/sheet.tests reads the printed list back. Every line has to be there, and every figure has to be the nearest to the unrounded one.
+- src/assembly.tests builds the roof from that list's words and those unrounded figures. It checks that the timbers meet, lie in the roof's faces and don't overlap, and that no rafter is left out. If the roof is refused, it checks that the reason is true.
+
+Nothing has been compared with another calculator or a real roof, apart from a few figures from a framing square.
