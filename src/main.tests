@@ -99,3 +99,28 @@ test "an impossible roof gets a reason and advice, and no list" with scenarios {
     }
   })
 }
+
+test "a refusal doesn't blame pitches that are equal" with scenarios {
+  with_tool(() => {
+    run = run_command("--length 20ft3in --width 20ft --pitch 6 --spacing 3-1/2 --rafter 3-1/2")
+    expect run == CommandResult {
+      exit_code: 1,
+      stderr: "hiproof: this roof can't be framed.\n"
+        + "The rafters are so close together that the north face's longest jack would run into "
+        + "the west face's common before it met the hip.\n"
+        + "Widen --spacing, or use a thinner --rafter.\n",
+    }
+  })
+}
+
+test "a refusal doesn't say that rafters would overlap on their own thickness" with scenarios {
+  with_tool(() => {
+    run = run_command("--length 30ft --width 20ft --pitch 6 --spacing 1.49")
+    expect run == CommandResult {
+      exit_code: 1,
+      stderr: "hiproof: this roof can't be framed.\n"
+        + "Rafters that are 1 1/2\" thick would overlap on centers just under that.\n"
+        + "Widen --spacing, or use a thinner --rafter.\n",
+    }
+  })
+}
