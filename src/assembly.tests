@@ -7,7 +7,7 @@ import ./framing { FaceFraming, frame }
 import ./impossible { Impossible }
 import ./measure { Inches }
 import ./roof { Face, Pitches, Roof, neighbors }
-import ./sheet { ListedHip, ListedRidge, ListedSide, Sheet }
+import ./sheet { ListedHip, ListedRidge, ListedSide, Sheet, blanks_in, face_named, inches_in }
 
 const tolerance = 1e-6
 
@@ -350,10 +350,36 @@ fn check_refusal(roof: Roof, reason: Impossible) {
   }
 }
 
+// Every sentence that an explanation may begin with. A _ stands for any text.
+table Cause | pattern: Str {
+  overlap   | "Rafters that are _ thick would overlap on _ centers."
+  ridge     | "The _ face reaches the peak only _ in from its wall, _"
+  hip       | "The _ face reaches the peak so soon _ centered _ from _ more than _ away _"
+  steep     | "The _ face is so much steeper than the _ face that its longest jack _"
+}
+
+// Checks that an explanation is true as a carpenter reads it, from its words and rounded figures.
+fn check_explanation(roof: Roof, explanation: Str) {
+  [sentence, advice] = explanation.lines() else panic("it's a cause and some advice")
+  [(cause, blanks)] = Cause.all.filter_map(
+    cause => some((cause, try blanks_in(sentence, cause.pattern)))
+  ) else panic("it isn't one of the known sentences")
+  match cause {
+    :overlap => expect inches_in(blanks[0]) > inches_in(blanks[1])
+    :ridge => expect inches_in(blanks[1]) <= F64(roof.ridge_thickness) / 2.0 + 1.0 / 32.0
+    :hip => expect inches_in(blanks[2]) <= inches_in(blanks[4])
+    :steep => expect roof.pitch(face_named(blanks[0])) > roof.pitch(face_named(blanks[1])) * 2
+  }
+
+  // The advice is to change a pitch just when one is blamed.
+  expect advice.contains("pitch") == (cause is :ridge | :hip | :steep)
+}
+
 // Assembles a roof, or else checks why it was refused and returns that.
 fn try_to_build(roof: Roof) -> Impossible? {
   framing = frame(roof) catch reason {
     check_refusal(roof, reason)
+    check_explanation(roof, reason.explanation())
     return reason
   }
 
@@ -494,4 +520,25 @@ test "wild roofs meet every refusal, and many are built" {
   expect outcomes.any(outcome => outcome is some(:ridge_over_wall(_, _)))
   expect outcomes.any(outcome => outcome is some(:no_room_for_hip(_, _, _, _)))
   expect outcomes.any(outcome => outcome is some(:jack_misses_hip(_, _)))
+}
+
+// Nearly a pyramid, whose rafters nearly touch or just overlap. Wild roofs are seldom either.
+fn crowded_roof(edit rng: random.Rng) -> Roof {
+  rafter_thickness = draw(edit rng, 0.5, 8.0)
+  thickness = F64(rafter_thickness)
+  (sides, ends) = (draw(edit rng, 4.0, 16.0), draw(edit rng, 4.0, 16.0))
+  width = draw(edit rng, 8.0 * thickness, 16.0 * thickness)
+  pyramid = F64(width) * F64(sides) / F64(ends)
+  length = draw(edit rng, pyramid - thickness, pyramid + 2.0 * thickness)
+  Roof {
+    ..plain_roof(length, width, sides, ends),
+    spacing: draw(edit rng, 0.95 * thickness, 2.5 * thickness),
+    rafter_thickness,
+    hip_thickness: draw(edit rng, 0.0625, thickness),
+  }
+}
+
+test "a crowded roof goes together, or is refused for a reason that's true" (seed: u64) {
+  var rng = random.new(seed)
+  for _ in 0..5 { _ = try_to_build(crowded_roof(edit rng)) }
 }

@@ -34,7 +34,7 @@ pub data Sheet {
 fn whole_number(text: Str) -> F64 { F64(text.parse_digits(10) else panic("not a number")) }
 
 // Reads a length such as -1' 2 1/8".
-fn inches_in(printed: Str) -> F64 {
+pub fn inches_in(printed: Str) -> F64 {
   expect printed.ends_with(`"`)
   var inches = 0.0
   for word in printed.trim_prefix("-").trim_suffix(`"`).words() {
@@ -59,7 +59,7 @@ fn check_angle(printed: Str, radians: F64) {
   expect (degrees - radians.to_degrees()).abs() <= 0.05 + 1e-12
 }
 
-fn face_named(name: Str) -> Face { Face.from_name(name) else panic("not a face") }
+pub fn face_named(name: Str) -> Face { Face.from_name(name) else panic("not a face") }
 
 // The face that meets `face` at a corner such as north-east.
 fn other_face_at(corner: Str, face: Face) -> Face {
@@ -70,7 +70,7 @@ fn other_face_at(corner: Str, face: Face) -> Face {
 }
 
 // The parts of `line` that stand where `pattern` has a _, or none if the rest doesn't match.
-fn blanks_in(line: Str, pattern: Str) -> List<Text>? {
+pub fn blanks_in(line: Str, pattern: Str) -> List<Text>? {
   words = pattern.split_text("_")
   var rest = try line.strip_prefix(words[0]), blanks = List<Text>()
   for following in words[1..] {
