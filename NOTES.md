@@ -23,7 +23,7 @@
 - When the pitches differ enough, a hip's whole top lands on one common, and gets one cut in place of two.
 - Tails are cut plumb. A hip's tail is cut to both eave lines.
 - The timbers' depth isn't asked for, so the list gives each birdsmouth's heel mark but not its seat.
-- A roof is refused if its rafters are thicker than their spacing, the ridge board reaches a wall, a hip can't cross the wall before it meets a common, or a jack would hit a common before the hip.
+- A roof is refused if its rafters are thicker than their spacing, the ridge board reaches a wall, a hip can't cross the wall before it meets a common, or a jack would hit a common before the hip. That last is put down to the pitches if the jack's face is more than twice as steep as the other, and otherwise to the close spacing.
 - A length that's halfway between two sixteenths is rounded away from zero, though float error can tip an exact tie either way. Angles are printed to a tenth of a degree.
 - A fraction has to be a proper one in halves, quarters and so on to 64ths, a decimal has only zeros after its sixth place, and inches after feet are under 12. A pitch of `1/4` is refused, since it could mean rise over span: write `0.25` or `1/4:12`.
 - A hip's shift that would round to nothing is given as `less than 1/32"`, with its direction. Only a hip between equal pitches is centered on the hip line.

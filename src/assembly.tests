@@ -341,7 +341,7 @@ fn check_refusal(roof: Roof, reason: Impossible) {
       expect is_close(needed - half_rafter, F64(roof.hip_thickness) * turn.sin())
       expect common <= needed
     }
-    :jack_misses_hip(face, neighbor) => {
+    :jack_misses_hip(face, neighbor) | :jack_is_crowded(face, neighbor) => {
       turn = slope_of(roof, neighbor).atan2(slope_of(roof, face))
       long_edge = first_common(roof, face, neighbor) - F64(roof.spacing) + half_rafter
       run = (long_edge - F64(roof.hip_thickness) * turn.sin()) * turn.tan()
@@ -353,9 +353,11 @@ fn check_refusal(roof: Roof, reason: Impossible) {
 // Every sentence that an explanation may begin with. A _ stands for any text.
 table Cause | pattern: Str {
   overlap   | "Rafters that are _ thick would overlap on _ centers."
+  barely    | "Rafters that are _ thick would overlap on centers just under that."
   ridge     | "The _ face reaches the peak only _ in from its wall, _"
   hip       | "The _ face reaches the peak so soon _ centered _ from _ more than _ away _"
   steep     | "The _ face is so much steeper than the _ face that its longest jack _"
+  crowded   | "The rafters are so close together that _"
 }
 
 // Checks that an explanation is true as a carpenter reads it, from its words and rounded figures.
@@ -366,9 +368,11 @@ fn check_explanation(roof: Roof, explanation: Str) {
   ) else panic("it isn't one of the known sentences")
   match cause {
     :overlap => expect inches_in(blanks[0]) > inches_in(blanks[1])
+    :barely => expect 0 < roof.rafter_thickness - roof.spacing <= 0.0625
     :ridge => expect inches_in(blanks[1]) <= F64(roof.ridge_thickness) / 2.0 + 1.0 / 32.0
     :hip => expect inches_in(blanks[2]) <= inches_in(blanks[4])
     :steep => expect roof.pitch(face_named(blanks[0])) > roof.pitch(face_named(blanks[1])) * 2
+    :crowded => expect roof.spacing < roof.rafter_thickness * 2
   }
 
   // The advice is to change a pitch just when one is blamed.
@@ -520,6 +524,7 @@ test "wild roofs meet every refusal, and many are built" {
   expect outcomes.any(outcome => outcome is some(:ridge_over_wall(_, _)))
   expect outcomes.any(outcome => outcome is some(:no_room_for_hip(_, _, _, _)))
   expect outcomes.any(outcome => outcome is some(:jack_misses_hip(_, _)))
+  expect outcomes.any(outcome => outcome is some(:jack_is_crowded(_, _)))
 }
 
 // Nearly a pyramid, whose rafters nearly touch or just overlap. Wild roofs are seldom either.

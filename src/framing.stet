@@ -144,7 +144,10 @@ fn Plan.corner_jacks(self, face: Face, neighbor: Face) -> CornerJacks {
   row = jacks.Row { side, thickness: F64(@roof.rafter_thickness), overhang: @overhang(face) }
   laid_out = row.jacks(@first_common(face, neighbor), F64(@roof.spacing))
   if laid_out.any(jack => side.run_at(jack.center + row.thickness / 2.0) > other_stop) {
-    fail Impossible.jack_misses_hip(face, neighbor)
+    // Between milder pitches, this takes a spacing that's under twice the rafters' thickness.
+    is_much_steeper = @roof.pitch(face) > @roof.pitch(neighbor) * 2
+    if is_much_steeper { fail Impossible.jack_misses_hip(face, neighbor) }
+    fail Impossible.jack_is_crowded(face, neighbor)
   }
 
   CornerJacks { neighbor, cut: row.cut(), jacks: laid_out }

@@ -9,12 +9,17 @@ pub type Impossible =
   | ridge_over_wall(face: Face, run: F64)
   | no_room_for_hip(face: Face, neighbor: Face, common: F64, needed: F64)
   | jack_misses_hip(face: Face, neighbor: Face)
+  | jack_is_crowded(face: Face, neighbor: Face)
 
 pub fn Impossible.explanation(self) -> Text {
   match self {
-    :rafters_overlap(thickness, spacing) =>
-      "Rafters that are {length(thickness)} thick would overlap on {length(spacing)} centers.\n"
+    :rafters_overlap(thickness, spacing) => {
+      // Rounding can hide the difference between the two.
+      (thick, apart) = (length(thickness), length(spacing))
+      centers = if apart == thick { "centers just under that" } else { "{apart} centers" }
+      "Rafters that are {thick} thick would overlap on {centers}.\n"
         + "Widen --spacing, or use a thinner --rafter."
+    }
     :ridge_over_wall(face, run) =>
       "The {face.name} face reaches the peak only {length(run)} in from its wall, so the ridge "
         + "board leaves no room for its rafters.\n"
@@ -28,5 +33,9 @@ pub fn Impossible.explanation(self) -> Text {
       "The {face.name} face is so much steeper than the {neighbor.name} face that its longest "
         + "jack would run into the {neighbor.name} face's common before it met the hip.\n"
         + "Bring the two pitches closer, widen --spacing, or use a thinner --rafter."
+    :jack_is_crowded(face, neighbor) =>
+      "The rafters are so close together that the {face.name} face's longest jack would run into "
+        + "the {neighbor.name} face's common before it met the hip.\n"
+        + "Widen --spacing, or use a thinner --rafter."
   }
 }
