@@ -185,7 +185,8 @@ spec fn Plan.is_sound_row(self, face: Face, overhang: F64, row: CornerJacks) -> 
     F64(@roof.spacing),
   )
     and not any jack in row.jacks {
-      side.run_at(jack.center + thickness / 2.0) > @stop(row.neighbor, face)
+      side.run_at(jack.center + thickness / 2.0)
+        > @first_common(row.neighbor, face) - thickness / 2.0
     }
 }
 
