@@ -122,6 +122,11 @@ fn main() -> u8 {
     any io.print_error(message) returned _ { message.ends_with(reason.explanation()) }
   }
 
+  // A roof that's framed gets its list, and the exit code says whether that was written.
+  claim after framing.frame(_) returned _ { io.write_stdout called }
+  claim every io.write_stdout(_) returned _ { result == 0 }
+  claim every io.write_stdout(_) failed _ { result == 3 }
+
   // All that it prints is that list, apart from --help.
   claim before io.write_stdout(bytes) {
     any report.cutting_list(_, _) returned list { bytes == list.bytes }
