@@ -35,20 +35,22 @@ The numbers are those of the rules in NOTES.md.
 
 | Rule | Proved | Where the proof stops |
 |-|-|-|
-| 1 | The shift puts a hip's two edges at the same height, to a billionth of an inch. Each bevel's two marks, across the top and down the side, lie in its face to a millionth, and the two bevels meet. Each corner's hip has that corner's pitches and the thickness that was given. | The bevel's angle in degrees is only tested. |
+| 1 | The shift puts a hip's two edges at the same height, to a billionth of an inch. Each bevel's two marks, across the top and down the side, lie in its face to a millionth, and the two bevels meet. Each corner has a hip, which is worked out for its two faces and the thickness that was given. | The bevel's angle in degrees is only tested. |
 | 2 | Before rounding, every jack's long and short points touch the side of its corner's shifted hip, to a thousandth of an inch in plan. | Its saw angles, its heel mark and the overhang that it's measured from are only tested. |
-| 3 | The text that's written for a length reads back as the nearest sixteenth. Each jack is worked out from its own place on the wall, so no error builds up along a row. | Putting each figure in the right place in the list is only tested, and so is a shift of `less than 1/32"`. |
-| 4 | Every face has a row of jacks at each end. Its bays are the spacing, from the first common on, and it only ends where another jack wouldn't clear the hip. No jack reaches the other face's common. The commons along the ridge don't overlap, and no bay between them is wider than the spacing unless it has no room for a rafter. | The commons' layout is proved in whole numbers. Finding the ridge, turning that layout into marks on the walls, and where a row's first common stands are only tested. So is any overlap with a hip's ends or the ridge board. |
-| 5 | Each measurement of the roof that's framed is exactly what was typed for its option, as src/notation.stet defines that. | It takes the standard library's word for what a decimal's digits are worth, which a `tested claim` checks. That a good measurement is accepted, and that a likely slip such as `2ft12in` isn't, is only tested. |
-| 6 | The only list that's printed is the framed roof's. A roof that's refused gets its explanation and exit code 1, and no list. Rafters that are thicker than their spacing are refused. | Which other roofs are refused, and what the explanation says, are only tested. |
+| 3 | The text that's written for a length reads back as the nearest sixteenth. Each jack is worked out from its own place on the wall, so no error builds up along a row. | A shift of `less than 1/32"` is only tested. |
+| 4 | Every face has a row of jacks at each end. Its bays are the spacing, from the first common on, and it only ends where another jack wouldn't clear the hip. That no jack reaches the other face's common is checked on every roof, which is refused if one does. The commons along the ridge don't overlap, and no bay between them is wider than the spacing unless it has no room for a rafter. | The commons' layout is proved in whole numbers. Finding the ridge, turning that layout into marks on the walls, and where a row's first common stands are only tested. So is any overlap with a hip's ends or the ridge board. |
+| 5 | Each measurement of the roof that's framed is exactly what was typed, as src/notation.stet defines that. | It takes the standard library's word for what a decimal's digits are worth, which a `tested claim` checks. That a good measurement is accepted, and that a likely slip such as `2ft12in` isn't, is only tested. |
+| 6 | A roof that's framed gets its own list and no other, or exit code 3 if that can't be written. A roof that's refused gets its explanation and exit code 1, and no list. Rafters that are thicker than their spacing are refused. | Which other roofs are refused, and what the explanation says, are only tested. |
 
 The ridge board's height is proved too, given the peak: one edge of its top is in a side face, and the other isn't above the opposite one.
+
+Two jobs are only tested, for all of these. One is matching each option to its face or timber, such as `--east` to the east face. The other is putting the answers in the list: each figure in its right place, and words such as which way to shift a hip.
 
 The proofs cover the runs that finish. Freedom from crashes is tested at the limits of the measurements, and isn't proved. The ranges of numbers are checked at run time.
 
 ## What's only tested
 The last column above, and the lengths and cuts of hips, commons and the ridge board. Besides examples that were worked by hand, and two whole lists in test/, these run on generated roofs, from ordinary ones to the limits of the pitches:
 - src/sheet.tests reads the printed list back. Every line has to be there, and every figure has to be the nearest to the unrounded one.
-- src/assembly.tests builds the roof from that list's words and those unrounded figures. It checks that the timbers meet, lie in the roof's faces and don't overlap, and that no rafter is left out. If the roof is refused, it checks that the reason is true.
+- src/assembly.tests builds the roof from that list's words and those unrounded figures. It checks that the timbers meet, lie in the roof's faces and don't overlap, and that no rafter is left out. If the roof is refused, it checks that the reason is true, both unrounded and as it's worded.
 
 Nothing has been compared with another calculator or a real roof, apart from a few figures from a framing square.
