@@ -19,6 +19,10 @@ type Outline = List<Point>
 
 fn is_close(a: F64, b: F64) -> Bool { (a - b).abs() < tolerance }
 
+fn rounds_to(inches: F64, printed: F64) -> Bool {
+  (inches - printed).abs() < 1.0 / 32.0 + tolerance
+}
+
 // The widest gap between two outlines across any of their edges. It's negative if they overlap.
 fn gap(a: Outline, b: Outline) -> F64 {
   var widest = -F64.infinity()
@@ -280,6 +284,14 @@ fn check_row_is_full(roof: Roof, sheet: Sheet, side: ListedSide, neighbor: Face)
   expect last - F64(roof.spacing) - F64(roof.rafter_thickness) / 2.0 < hip_at_eave + tolerance
 }
 
+// Each face's commons climb from the wall to where they're said to stand against the board.
+fn check_set_lines(sheet: Sheet) {
+  for i, framed in sheet.faces {
+    top = framed.commons.heel * framed.commons.miter.sin()
+    expect rounds_to(top - sheet.ridge.board.height, sheet.above_board[i])
+  }
+}
+
 fn assemble(roof: Roof, sheet: Sheet) {
   expect sheet.faces.map(framed => framed.face) == Face.all and sheet.hips.size == 4
   expect sheet.faces.all(framed => {
@@ -298,6 +310,7 @@ fn assemble(roof: Roof, sheet: Sheet) {
     expect timbers[..i].all(earlier => gap(timber, earlier) > -tolerance)
   }
 
+  check_set_lines(sheet)
   for framed in sheet.faces { check_bays(roof, framed) }
   for hip in sheet.hips {
     check_row_is_full(roof, sheet, hip.near, hip.far.face)

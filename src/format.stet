@@ -12,6 +12,8 @@ fn nearest_sixteenths(inches: F64) -> Int {
   (inches * 16.0).round().to_int() else panic("a length is out of range")
 }
 
+pub fn rounds_to_nothing(inches: F64) -> Bool { inches.abs() < 1.0 / 32.0 }
+
 // A length as it's read from a tape measure.
 data Reading { feet: Int, inches: Int, numerator: Int, denominator: Int }
 

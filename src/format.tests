@@ -26,3 +26,8 @@ test "an angle is written in degrees" {
   expect angle(pi / 4.0) == "45.0°"
   expect angle(0.5.atan()) == "26.6°"
 }
+
+test "a length rounds to nothing just when it's written as 0" {
+  inches = each(0.0, 0.031249999, 0.03125, 0.0625) * each(1.0, -1.0)
+  expect rounds_to_nothing(inches) == (length(inches) == `0"`)
+}

@@ -6,6 +6,7 @@ import ./hip_cuts { Place }
 import ./impossible { Impossible }
 import ./jacks { Jack }
 import ./ridge { Ridge }
+import ./ridge_joint { Joint }
 import ./roof { Face, Roof, neighbors }
 import ./saw
 
@@ -15,6 +16,7 @@ pub data Commons {
   length: F64,         // from the tail to the top cut
   heel: F64,           // from the top cut to the wall line
   miter: F64,
+  above_board: F64,  // from the ridge board's top, plumb to theirs at the top cut
 }
 
 // The jacks of one face at its corner with `neighbor`, longest first.
@@ -44,7 +46,7 @@ const corners: [(Face, Face)] = [(:north, :east), (:south, :east), (:south, :wes
 // A roof whose ridge has been found, which fixes where everything else goes.
 type Plan { roof: Roof, ridge: Ridge }
 
-fn Plan.is_side(self, face: Face) -> Bool { face == @ridge.sides.0 or face == @ridge.sides.1 }
+fn Plan.joint(self) -> Joint { Joint { roof: @roof, ridge: @ridge } }
 
 // The plan distance from a face's wall to the peak.
 fn Plan.run(self, face: Face) -> F64 { @ridge.peak / @roof.slope(face) }
@@ -58,7 +60,7 @@ fn Plan.overhang(self, face: Face) -> F64 { @eave_drop() / @roof.slope(face) }
 
 // From a face's corner with `neighbor` to the center of the nearest common on that face.
 fn Plan.first_common(self, face: Face, neighbor: Face) -> F64 {
-  @run(neighbor) + if @is_side(face) { @ridge.commons[0] } else { 0.0 }
+  @run(neighbor) + if @ridge.is_side(face) { @ridge.commons[0] } else { 0.0 }
 }
 
 // The same, to the near side of that common.
@@ -69,7 +71,7 @@ fn Plan.stop(self, face: Face, neighbor: Face) -> F64 {
 // The plan distance from a face's wall to the ridge board, which is centered under the peak. The
 // board's ends are flush with the outer sides of the first and last commons.
 fn Plan.run_to_board(self, face: Face) -> F64 {
-  if @is_side(face) {
+  if @ridge.is_side(face) {
     @run(face) - F64(@roof.ridge_thickness) / 2.0
   } else {
     @stop(@ridge.sides.0, face)
@@ -87,13 +89,10 @@ fn Plan.board(self) -> RidgeBoard {
 
   (first, last) = neighbors(@ridge.sides.0)
   start = @run_to_board(first)
-
-  // It's set low enough that neither of its edges stands above a face.
-  steeper = max(@roof.slope(@ridge.sides.0), @roof.slope(@ridge.sides.1))
   RidgeBoard {
     start,
     length: F64(@roof.wall_length(@ridge.sides.0)) - start - @run_to_board(last),
-    height: @ridge.peak - steeper * F64(@roof.ridge_thickness) / 2.0,
+    height: @ridge.peak - @joint().drop(:board),
   }
 }
 
@@ -101,10 +100,15 @@ fn Plan.commons(self, face: Face) -> Commons {
   slope = @roof.slope(face)
   apex = @run(neighbors(face).0)
   Commons {
-    centers: if @is_side(face) { @ridge.commons.map(center => apex + center) } else { [apex] },
+    centers: if @ridge.is_side(face) {
+      @ridge.commons.map(center => apex + center)
+    } else {
+      [apex]
+    },
     length: (@run_to_board(face) + @overhang(face)) * slope.hypot(1.0),
     heel: @run_to_board(face) * slope.hypot(1.0),
     miter: slope.atan(),
+    above_board: @joint().above_board(face),
   }
 }
 

@@ -1,7 +1,7 @@
 // Writes the cutting list.
 
 import unicode { Align }
-import ./format { angle, length }
+import ./format { angle, length, rounds_to_nothing }
 import ./framing { Commons, CornerJacks, FaceFraming, Framing, Hip }
 import ./hip_cuts { Place }
 import ./measure { Dimension }
@@ -92,7 +92,7 @@ fn shift_line(hip: Hip) -> Text {
   if side.slope == side.other { return "Center it on the hip line." }
   toward = if side.shift() > 0.0 { hip.face } else { hip.neighbor }
   shift = side.shift().abs()
-  distance = if shift < 1.0 / 32.0 { "less than 1/32\"" } else { length(shift) }
+  distance = if rounds_to_nothing(shift) { "less than 1/32\"" } else { length(shift) }
   "Shift it {distance} off the hip line, toward the {toward.name} face."
 }
 
@@ -135,10 +135,29 @@ fn hip_row(label: Str, places: [Place], cell: fn(Place) -> Text) -> List<Text> {
   row
 }
 
+fn set_line(framed: FaceFraming) -> Text {
+  Commons { centers, above_board, .. } = framed.commons
+  noun = if centers.size > 1 { "commons" } else { "common" }
+  place = if rounds_to_nothing(above_board) {
+    "flush with"
+  } else if above_board > 0.0 {
+    "{length(above_board)} above"
+  } else {
+    "{length(-above_board)} below"
+  }
+
+  "Set the {framed.face.name} face's {noun} {place} the ridge board's top."
+}
+
+fn ridge_section(framing: Framing) -> Text {
+  "AT THE RIDGE\n" + framing.faces.map(framed => "  {set_line(framed)}\n").join("")
+}
+
 pub fn cutting_list(roof: Roof, framing: Framing) -> Text {
   var sections: List<Text> = [summary(roof, framing)]
   for framed in framing.faces { sections.push(face_section(roof, framed)) }
   for hip in framing.hips { sections.push(hip_section(roof, hip)) }
+  sections.push(ridge_section(framing))
   sections.push(key)
   sections.join("\n")
 }

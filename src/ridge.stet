@@ -13,6 +13,8 @@ pub data Ridge {
   commons: List<F64>,   // their centers, from the first of those points
 }
 
+pub fn Ridge.is_side(self, face: Face) -> Bool { face == @sides.0 or face == @sides.1 }
+
 // An exact length, as a count of parts. There are `scale` parts in a millionth of an inch.
 data Fraction { parts: i128, scale: i128 }
 

@@ -3,6 +3,7 @@
 // The words, such as which way a hip is shifted, come from the print alone. Each figure has to be
 // the nearest one to the number that it was printed from, and the sheet then keeps that number.
 // Rounded figures would only go together to within an inch or so, which would hide most mistakes.
+// Nothing is built from the figures at the ridge, so the sheet keeps those as they're printed.
 
 import ./framing { CornerJacks, FaceFraming, Framing, Hip, RidgeBoard }
 import ./hip { Backing }
@@ -29,6 +30,7 @@ pub data Sheet {
   eave_drop: F64,
   faces: List<FaceFraming>,
   hips: List<ListedHip>,
+  above_board: List<F64>,  // for each face's commons, as it's printed
 }
 
 fn whole_number(text: Str) -> F64 { F64(text.parse_digits(10) else panic("not a number")) }
@@ -248,6 +250,17 @@ fn Reader.hip(edit self, roof: Roof, hip: Hip) -> ListedHip {
   }
 }
 
+// Reads how far a face's commons are set above the ridge board's top.
+fn Reader.above_board(edit self, framed: FaceFraming) -> F64 {
+  noun = if framed.commons.centers.size == 1 { "common" } else { "commons" }
+  place = @line("  Set the {framed.face.name} face's {noun} _ the ridge board's top.")[0]
+  if place == "flush with" { return 0.0 }
+
+  (distance, some(way)) = place.cut_last(' ') else panic("it's a distance and a direction")
+  expect inches_in(distance) > 0.0 and way is "above" | "below"
+  if way == "above" { inches_in(distance) } else { -inches_in(distance) }
+}
+
 // Prints a roof's list and reads it back. Every line above the key has to be accounted for.
 pub fn Sheet.of(roof: Roof, framing: Framing) -> Sheet {
   var reader = Reader { lines: report.cutting_list(roof, framing).lines().map(line => "{line}") }
@@ -264,6 +277,10 @@ pub fn Sheet.of(roof: Roof, framing: Framing) -> Sheet {
   }
 
   _ = reader.line("")
+  _ = reader.line("AT THE RIDGE")
+  above_board = framing.faces.map(framed => reader.above_board(framed))
+
+  _ = reader.line("")
   _ = reader.line("HOW TO READ THIS")
-  Sheet { ridge, eave_drop: framing.eave_drop, faces: framing.faces, hips }
+  Sheet { ridge, eave_drop: framing.eave_drop, faces: framing.faces, hips, above_board }
 }

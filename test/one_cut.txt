@@ -114,6 +114,12 @@ NORTH-WEST HIP  2 1/2" thick, 9' 5 1/8" from point to point
     backing, across the top           7/16"       2 1/16"
     backing, down the side             1/4"          1/4"
 
+AT THE RIDGE
+  Set the north face's common 1 1/8" above the ridge board's top.
+  Set the east face's commons flush with the ridge board's top.
+  Set the south face's common 9/16" above the ridge board's top.
+  Set the west face's commons 1 3/16" above the ridge board's top.
+
 HOW TO READ THIS
   length    Along the top edge, from the tail cut to the top cut. Allow stock for their slant.
   long      A jack's long point is on the side away from the corner.

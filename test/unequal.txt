@@ -134,6 +134,12 @@ NORTH-WEST HIP  3" thick, 9' 8" from point to point
     backing, across the top         15/16"      2 1/16"
     backing, down the side           9/16"        9/16"
 
+AT THE RIDGE
+  Set the north face's commons flush with the ridge board's top.
+  Set the east face's common 3/16" below the ridge board's top.
+  Set the south face's commons 3/16" above the ridge board's top.
+  Set the west face's common 3/16" above the ridge board's top.
+
 HOW TO READ THIS
   length    Along the top edge, from the tail cut to the top cut. Allow stock for their slant.
   long      A jack's long point is on the side away from the corner.
