@@ -6,6 +6,7 @@ import ./examples { plain_roof }
 import ./framing { FaceFraming, frame }
 import ./impossible { Impossible }
 import ./measure { Inches }
+import ./ridge_joint
 import ./roof { Face, Pitches, Roof, neighbors }
 import ./sheet { ListedHip, ListedRidge, ListedSide, Sheet, blanks_in, face_named, inches_in }
 
@@ -78,14 +79,23 @@ fn Corner.rafter(self, center: F64, tail: F64, near_top: F64, far_top: F64) -> O
 
 fn slope_of(roof: Roof, face: Face) -> F64 { F64(roof.pitch(face)) / 12.0 }
 
+fn opposite_of(face: Face) -> Face { Face.all[(Int(face) + 2) % 4] }
+
+// The height of a face's plane, even where that's above the roof.
+fn plane_at(roof: Roof, face: Face, point: Point) -> F64 {
+  from_wall = match face {
+    :north => F64(roof.width) - point.north
+    :east => F64(roof.length) - point.east
+    :south => point.north
+    :west => point.east
+  }
+
+  slope_of(roof, face) * from_wall
+}
+
 // A hip roof is as high as the lowest of its four planes.
 fn height_at(roof: Roof, point: Point) -> F64 {
-  north = slope_of(roof, :north) * (F64(roof.width) - point.north)
-  east = slope_of(roof, :east) * (F64(roof.length) - point.east)
-  min(
-    min(north, slope_of(roof, :south) * point.north),
-    min(east, slope_of(roof, :west) * point.east),
-  )
+  Face.all.map(face => plane_at(roof, face, point)).min() else panic("it has four faces")
 }
 
 // The board goes in from the wall that the list names, in line with that face's common.
@@ -292,6 +302,67 @@ fn check_set_lines(sheet: Sheet) {
   }
 }
 
+// Measures every corner of the ridge board or a common against a face. The list has to give the
+// worst one as a trim, unless that rounds to nothing.
+fn check_trim(roof: Roof, sheet: Sheet, timber: ridge_joint.Timber, outline: Outline, face: Face) {
+  (point, height) = outline
+      .map(corner => {
+        top = if timber is :common(own) {
+          plane_at(roof, own, corner)
+        } else {
+          sheet.ridge.board.height
+        }
+
+        (corner, top - plane_at(roof, face, corner))
+      })
+      .max_by(corner => corner.1)
+    else panic("it has corners")
+  trim = sheet.trims.first_where(trim => trim.timber == timber and trim.face == face)
+  expect rounds_to(max(height, 0.0), trim?.amount else 0.0)
+
+  // That corner is over the face itself, and not just over its plane.
+  if trim is not none {
+    expect is_close(plane_at(roof, face, point), height_at(roof, point))
+  }
+}
+
+// Whether a timber whose top is in the plane of `own` stays under `face`.
+fn is_under(roof: Roof, outline: Outline, own: Face, face: Face) -> Bool {
+  outline.all(point => plane_at(roof, own, point) < plane_at(roof, face, point) + tolerance)
+}
+
+// Only the common that's nearest to a face may stand above it.
+fn check_commons_trims(roof: Roof, sheet: Sheet, own: Face, commons: [Outline]) {
+  for face in Face.all {
+    nearest = if face == neighbors(own).0 { 0 } else { commons.size - 1 }
+    check_trim(roof, sheet, :common(own), commons[nearest], face)
+    for i, common in commons { expect i == nearest or is_under(roof, common, own, face) }
+  }
+}
+
+// Hips and jacks are never listed for trimming, so none may stand above the roof.
+fn check_trims(
+  roof: Roof,
+  sheet: Sheet,
+  board: Outline,
+  commons: [List<Outline>],
+  hips: [Outline],
+  jacks: [List<Outline>],
+) {
+  for i, face in Face.all {
+    check_trim(roof, sheet, :board, board, face)
+    check_commons_trims(roof, sheet, face, commons[i])
+    expect jacks[i].all(jack => Face.all.all(other => is_under(roof, jack, face, other)))
+  }
+
+  // A hip is backed to its own two faces, which leaves the two that are opposite them.
+  for i, hip in sheet.hips {
+    for own in [hip.near.face, hip.far.face] {
+      expect is_under(roof, hips[i], own, opposite_of(own))
+    }
+  }
+}
+
 fn assemble(roof: Roof, sheet: Sheet) {
   expect sheet.faces.map(framed => framed.face) == Face.all and sheet.hips.size == 4
   expect sheet.faces.all(framed => {
@@ -304,13 +375,14 @@ fn assemble(roof: Roof, sheet: Sheet) {
   board = place_board(roof, sheet)
   commons = sheet.faces.map(framed => place_commons(roof, framed, board))
   hips = sheet.hips.map(hip => place_hip(roof, hip, sheet.eave_drop, board, commons))
-  jacks = sheet.faces.flat_map(framed => place_jacks(roof, framed, hips))
-  timbers = [board] + commons.flat_map(row => row) + hips + jacks
+  jacks = sheet.faces.map(framed => place_jacks(roof, framed, hips))
+  timbers = [board] + commons.flat_map(row => row) + hips + jacks.flat_map(row => row)
   for i, timber in timbers {
     expect timbers[..i].all(earlier => gap(timber, earlier) > -tolerance)
   }
 
   check_set_lines(sheet)
+  check_trims(roof, sheet, board, commons, hips, jacks)
   for framed in sheet.faces { check_bays(roof, framed) }
   for hip in sheet.hips {
     check_row_is_full(roof, sheet, hip.near, hip.far.face)
@@ -320,7 +392,7 @@ fn assemble(roof: Roof, sheet: Sheet) {
 
 // How high a face and the one opposite would meet, if the other two weren't there.
 fn meeting_height(roof: Roof, face: Face) -> F64 {
-  (slope, opposite) = (slope_of(roof, face), slope_of(roof, Face.all[(Int(face) + 2) % 4]))
+  (slope, opposite) = (slope_of(roof, face), slope_of(roof, opposite_of(face)))
   F64(roof.wall_length(neighbors(face).0)) * slope * opposite / (slope + opposite)
 }
 

@@ -6,7 +6,7 @@ import ./hip_cuts { Place }
 import ./impossible { Impossible }
 import ./jacks { Jack }
 import ./ridge { Ridge }
-import ./ridge_joint { Joint }
+import ./ridge_joint { Joint, Trim }
 import ./roof { Face, Roof, neighbors }
 import ./saw
 
@@ -39,6 +39,7 @@ pub data Framing {
   eave_drop: F64,
   faces: List<FaceFraming>,
   hips: List<Hip>,
+  trims: List<Trim>,
 }
 
 const corners: [(Face, Face)] = [(:north, :east), (:south, :east), (:south, :west), (:north, :west)]
@@ -235,5 +236,6 @@ pub fn frame(roof: Roof) -> Framing {
       neighbor,
       place: plan.place(face, neighbor),
     }),
+    trims: plan.joint().trims(),
   }
 }

@@ -5,6 +5,7 @@ import ./format { angle, length, rounds_to_nothing }
 import ./framing { Commons, CornerJacks, FaceFraming, Framing, Hip }
 import ./hip_cuts { Place }
 import ./measure { Dimension }
+import ./ridge_joint { Trim }
 import ./roof { Face, Roof, neighbors }
 
 const marks_per_line = 6
@@ -20,6 +21,7 @@ const key = """
     miter     With the timber on its wide side, swing the saw this far off square.
     bevel     Tilt the blade this far. If it won't go, mark both sides and cut by hand.
     hip line  Where the two faces meet, from the building's corner up to the ridge.
+    trim      Measured plumb, at the corner that stands furthest above the face.
 
   """
 
@@ -149,8 +151,19 @@ fn set_line(framed: FaceFraming) -> Text {
   "Set the {framed.face.name} face's {noun} {place} the ridge board's top."
 }
 
+fn trim_line(trim: Trim) -> Text {
+  timber: Text = match trim.timber {
+    :board => "ridge board"
+    :common(face) => "{face.name} face's common"
+  }
+
+  "Trim {length(trim.amount)} off the {timber}, where it stands above the {trim.face.name} face."
+}
+
 fn ridge_section(framing: Framing) -> Text {
-  "AT THE RIDGE\n" + framing.faces.map(framed => "  {set_line(framed)}\n").join("")
+  var lines = framing.faces.map(set_line) + framing.trims.map(trim_line)
+  if framing.trims.is_empty() { lines.push("Nothing needs trimming.") }
+  "AT THE RIDGE\n" + lines.map(line => "  {line}\n").join("")
 }
 
 pub fn cutting_list(roof: Roof, framing: Framing) -> Text {

@@ -10,6 +10,7 @@ import ./hip { Backing }
 import ./hip_cuts { Edge, Place }
 import ./measure { Inches }
 import ./report
+import ./ridge_joint { Timber, Trim }
 import ./roof { Face, Roof, neighbors }
 
 pub data ListedRidge { start_wall: Face, end_wall: Face, length: F64, peak: F64, board: RidgeBoard }
@@ -31,6 +32,7 @@ pub data Sheet {
   faces: List<FaceFraming>,
   hips: List<ListedHip>,
   above_board: List<F64>,  // for each face's commons, as it's printed
+  trims: List<Trim>,
 }
 
 fn whole_number(text: Str) -> F64 { F64(text.parse_digits(10) else panic("not a number")) }
@@ -261,6 +263,33 @@ fn Reader.above_board(edit self, framed: FaceFraming) -> F64 {
   if way == "above" { inches_in(distance) } else { -inches_in(distance) }
 }
 
+fn timber_named(name: Str) -> Timber {
+  if name == "ridge board" { return :board }
+  :common(face_named(name.strip_suffix(" face's common") else panic("not a timber")))
+}
+
+// Trims go by the face that's stood above, and then by the timber.
+fn rank(trim: Trim) -> (Int, Int) {
+  (Int(trim.face), if trim.timber is :common(own) { Int(own) } else { -1 })
+}
+
+fn Reader.trims(edit self) -> List<Trim> {
+  var trims = List<Trim>()
+  while @line_if("  Trim _ off the _, where it stands above the _ face.") is some(blanks) {
+    trim = Trim {
+      timber: timber_named(blanks[1]),
+      face: face_named(blanks[2]),
+      amount: inches_in(blanks[0]),
+    }
+
+    expect trim.amount > 0.0 and trims.all(earlier => rank(earlier) < rank(trim))
+    trims.push(trim)
+  }
+
+  if trims.is_empty() { _ = @line("  Nothing needs trimming.") }
+  trims
+}
+
 // Prints a roof's list and reads it back. Every line above the key has to be accounted for.
 pub fn Sheet.of(roof: Roof, framing: Framing) -> Sheet {
   var reader = Reader { lines: report.cutting_list(roof, framing).lines().map(line => "{line}") }
@@ -279,8 +308,9 @@ pub fn Sheet.of(roof: Roof, framing: Framing) -> Sheet {
   _ = reader.line("")
   _ = reader.line("AT THE RIDGE")
   above_board = framing.faces.map(framed => reader.above_board(framed))
+  trims = reader.trims()
 
   _ = reader.line("")
   _ = reader.line("HOW TO READ THIS")
-  Sheet { ridge, eave_drop: framing.eave_drop, faces: framing.faces, hips, above_board }
+  Sheet { ridge, eave_drop: framing.eave_drop, faces: framing.faces, hips, above_board, trims }
 }

@@ -139,6 +139,10 @@ AT THE RIDGE
   Set the east face's common 3/16" below the ridge board's top.
   Set the south face's commons 3/16" above the ridge board's top.
   Set the west face's common 3/16" above the ridge board's top.
+  Trim 3/16" off the west face's common, where it stands above the north face.
+  Trim 3/16" off the ridge board, where it stands above the east face.
+  Trim 3/16" off the north face's common, where it stands above the east face.
+  Trim 3/8" off the south face's common, where it stands above the east face.
 
 HOW TO READ THIS
   length    Along the top edge, from the tail cut to the top cut. Allow stock for their slant.
@@ -150,3 +154,4 @@ HOW TO READ THIS
   miter     With the timber on its wide side, swing the saw this far off square.
   bevel     Tilt the blade this far. If it won't go, mark both sides and cut by hand.
   hip line  Where the two faces meet, from the building's corner up to the ridge.
+  trim      Measured plumb, at the corner that stands furthest above the face.
