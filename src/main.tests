@@ -124,3 +124,133 @@ test "a refusal doesn't say that rafters would overlap on their own thickness" w
     }
   })
 }
+
+// The lines under AT THE RIDGE, without their indent.
+fn at_the_ridge(arguments: Str) -> Text {
+  (_, some(rest)) = list_for(arguments).cut_text("\n\nAT THE RIDGE\n") else panic("it's missing")
+  rest.cut_text("\n\nHOW TO READ THIS\n").0.lines().map(line => line.trim_prefix("  ")).join("\n")
+}
+
+test "steeper ends leave the board and the sides' commons to be trimmed" with scenarios {
+  with_tool(() => {
+    section = at_the_ridge("--length 20ft --width 14ft --pitch 6 --east 10 --west 10 --overhang 12")
+    expect section == """
+      Set the north face's commons flush with the ridge board's top.
+      Set the east face's common 1/4" below the ridge board's top.
+      Set the south face's commons flush with the ridge board's top.
+      Set the west face's common 1/4" below the ridge board's top.
+      Trim 1/4" off the ridge board, where it stands above the east face.
+      Trim 1/4" off the north face's common, where it stands above the east face.
+      Trim 1/4" off the south face's common, where it stands above the east face.
+      Trim 1/4" off the ridge board, where it stands above the west face.
+      Trim 1/4" off the north face's common, where it stands above the west face.
+      Trim 1/4" off the south face's common, where it stands above the west face.
+      """
+  })
+}
+
+test "equal pitches and equal timbers need no trimming" with scenarios {
+  with_tool(() => {
+    section = at_the_ridge("--length 12ft --width 8ft --pitch 8")
+    expect section == """
+      Set the north face's commons flush with the ridge board's top.
+      Set the east face's common flush with the ridge board's top.
+      Set the south face's commons flush with the ridge board's top.
+      Set the west face's common flush with the ridge board's top.
+      Nothing needs trimming.
+      """
+  })
+}
+
+test "a thin ridge board needs trimming even between equal pitches" with scenarios {
+  with_tool(() => {
+    section = at_the_ridge("--length 12ft --width 8ft --pitch 12 --ridge 3/4")
+    expect section == """
+      Set the north face's commons flush with the ridge board's top.
+      Set the east face's common 3/8" below the ridge board's top.
+      Set the south face's commons flush with the ridge board's top.
+      Set the west face's common 3/8" below the ridge board's top.
+      Trim 3/8" off the ridge board, where it stands above the east face.
+      Trim 3/8" off the north face's common, where it stands above the east face.
+      Trim 3/8" off the south face's common, where it stands above the east face.
+      Trim 3/8" off the ridge board, where it stands above the west face.
+      Trim 3/8" off the north face's common, where it stands above the west face.
+      Trim 3/8" off the south face's common, where it stands above the west face.
+      """
+  })
+}
+
+test "a thick board from south to north is below the commons" with scenarios {
+  with_tool(() => {
+    section = at_the_ridge(
+      "--length 10ft --width 16ft --pitch 8 --east 4 --west 12 --ridge 5-1/2 --spacing 24"
+    )
+    expect section == """
+      Set the north face's common 2 1/4" above the ridge board's top.
+      Set the east face's commons 1 13/16" above the ridge board's top.
+      Set the south face's common 2 1/4" above the ridge board's top.
+      Set the west face's commons flush with the ridge board's top.
+      Trim 1/4" off the north face's common, where it stands above the west face.
+      Trim 1/4" off the south face's common, where it stands above the west face.
+      """
+  })
+}
+
+test "a pyramid's block is trimmed like a ridge board" with scenarios {
+  with_tool(() => {
+    section =
+      at_the_ridge("--length 8ft --width 8ft --pitch 12 --rafter 3-1/2 --hip 3-1/2 --spacing 24")
+    expect section == """
+      Set the north face's common flush with the ridge board's top.
+      Set the east face's common 1" below the ridge board's top.
+      Set the south face's common flush with the ridge board's top.
+      Set the west face's common 1" below the ridge board's top.
+      Trim 1" off the ridge board, where it stands above the east face.
+      Trim 1" off the north face's common, where it stands above the east face.
+      Trim 1" off the south face's common, where it stands above the east face.
+      Trim 1" off the ridge board, where it stands above the west face.
+      Trim 1" off the north face's common, where it stands above the west face.
+      Trim 1" off the south face's common, where it stands above the west face.
+      """
+  })
+}
+
+test "a ridge that's shorter than a rafter is thick leaves the ends' commons high" with scenarios {
+  with_tool(() => {
+    section = at_the_ridge("--length 8ft1in --width 8ft --pitch 9")
+    expect section == """
+      Set the north face's common flush with the ridge board's top.
+      Set the east face's common 3/8" above the ridge board's top.
+      Set the south face's common flush with the ridge board's top.
+      Set the west face's common 3/8" above the ridge board's top.
+      Trim 3/8" off the east face's common, where it stands above the north face.
+      Trim 3/8" off the west face's common, where it stands above the north face.
+      Trim 3/8" off the east face's common, where it stands above the south face.
+      Trim 3/8" off the west face's common, where it stands above the south face.
+      """
+  })
+}
+
+test "small differences are rounded, or left out" with scenarios {
+  with_tool(() => {
+    section = at_the_ridge("--length 12ft --width 8ft --pitch 6 --north 6.3 --east 6.9")
+    expect section == """
+      Set the north face's commons flush with the ridge board's top.
+      Set the east face's common 1/16" below the ridge board's top.
+      Set the south face's commons flush with the ridge board's top.
+      Set the west face's common flush with the ridge board's top.
+      Trim 1/16" off the ridge board, where it stands above the east face.
+      Trim 1/16" off the north face's common, where it stands above the east face.
+      Trim 1/16" off the south face's common, where it stands above the east face.
+      """
+  })
+}
+
+// The ends are 1/32" lower than the board at a pitch of 6.5, which is a tie and may go either way.
+test "a trim is listed from just over a 32nd of an inch" with scenarios {
+  with_tool(() => {
+    house = "--length 20ft --width 14ft --pitch 6"
+    expect at_the_ridge("{house} --east 6.499999").ends_with("Nothing needs trimming.")
+    expect at_the_ridge("{house} --east 6.500001").count(`Trim 1/16"`) == 3
+  })
+}
