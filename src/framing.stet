@@ -159,6 +159,13 @@ fn Plan.corner_jacks(self, face: Face, neighbor: Face) -> CornerJacks {
 }
 
 fn Plan.face_framing(self, face: Face) -> FaceFraming {
+  claim if succeeds {
+    result.face == face
+      and result.corners.size == 2
+      and (result.corners[0].neighbor, result.corners[1].neighbor) == neighbors(face)
+      and every row in result.corners { @is_sound_row(face, result.overhang, row) }
+  }
+
   (first, last) = neighbors(face)
   FaceFraming {
     face,
@@ -218,6 +225,13 @@ pub fn frame(roof: Roof) -> Framing {
             Plan { roof, ridge: result.ridge }.is_sound_row(framed.face, framed.overhang, row)
           }
       }
+  }
+
+  // What stands above a face at the ridge is listed with its trim, and nothing else is.
+  claim if succeeds {
+    joint = Joint { roof, ridge: result.ridge }
+    joint.lists_all_that_stands_above(result.trims)
+      and every trim in result.trims { joint.is_needed(trim) }
   }
 
   if roof.spacing < roof.rafter_thickness {

@@ -15,6 +15,18 @@ pub data Ridge {
 
 pub fn Ridge.is_side(self, face: Face) -> Bool { face == @sides.0 or face == @sides.1 }
 
+// Whether the ridge is between opposite faces, and its first and last commons cover its ends and
+// are equally far in from them. Every ridge that `find` returns is.
+pub fn Ridge.is_laid_out(self, roof: Roof) -> Bool {
+  if @commons.is_empty() { return false }
+  (first, last) = (@commons[0], @commons[@commons.size - 1])
+  @sides is (:north, :south) | (:east, :west)
+    and 0.0 <= @length <= 12_001.0
+    and 0.0 <= first <= last <= 12_001.0
+    and first <= F64(roof.rafter_thickness) / 2.0 + 1e-9
+    and (@length - last - first).abs() <= 1e-9
+}
+
 // An exact length, as a count of parts. There are `scale` parts in a millionth of an inch.
 data Fraction { parts: i128, scale: i128 }
 

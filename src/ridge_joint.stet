@@ -4,14 +4,33 @@
 // Heights are worked out down from the peak, and not up from the walls. So timbers that are level
 // with each other get the very same figure, even when it's halfway between two sixteenths.
 
+part proofs/ridge_joint
+
 import ./format
 import ./ridge { Ridge }
-import ./roof { Face, Roof }
+import ./roof { Face, Roof, neighbors }
 
 pub type Timber = board | common(Face)
 
 // `amount` is plumb, at the corner of the timber that stands furthest above `face`.
 pub data Trim { timber: Timber, face: Face, amount: F64 }
+
+// Each timber and a face that it may stand above, in the order that they're listed. A common stops
+// short of the peak, so it can't stand above the face that's opposite its own.
+const may_stand_above: [(Timber, Face)] = [
+  (:board, :north),
+  (:common(:east), :north),
+  (:common(:west), :north),
+  (:board, :east),
+  (:common(:north), :east),
+  (:common(:south), :east),
+  (:board, :south),
+  (:common(:east), :south),
+  (:common(:west), :south),
+  (:board, :west),
+  (:common(:north), :west),
+  (:common(:south), :west),
+]
 
 pub data Joint { roof: Roof, ridge: Ridge }
 
@@ -25,14 +44,14 @@ fn Joint.setback(self, face: Face) -> F64 {
   }
 }
 
-// How far a timber's top is below the peak. A common's is at its top cut.
+fn Joint.drop_at_board(self, face: Face) -> F64 { @roof.slope(face) * @setback(face) }
+
+// How far a timber's top is below the peak. A common's is at its top cut. The board is set low
+// enough that neither of its edges stands above a side face.
 pub fn Joint.drop(self, timber: Timber) -> F64 {
   match timber {
-    :common(face) => @roof.slope(face) * @setback(face)
-
-    // It's set low enough that neither of its edges stands above a side face.
-    :board =>
-      max(@roof.slope(@ridge.sides.0), @roof.slope(@ridge.sides.1)) * @setback(@ridge.sides.0)
+    :common(face) => @drop_at_board(face)
+    :board => max(@drop_at_board(@ridge.sides.0), @drop_at_board(@ridge.sides.1))
   }
 }
 
@@ -48,22 +67,34 @@ fn Joint.height_over(self, timber: Timber, face: Face) -> F64 {
   @roof.slope(face) * reach - @drop(timber)
 }
 
-// A common never gets past the peak, so it can only stand above the faces beside its own.
-table timbers_beside(face: Face) -> [Timber; 3] {
-  :north or :south => [:board, :common(:east), :common(:west)]
-  :east or :west   => [:board, :common(:north), :common(:south)]
-}
-
 // Hips and jacks need no trim, since they stop short of the peak and lie in their own faces.
 pub fn Joint.trims(self) -> List<Trim> {
+  require @ridge.is_laid_out(@roof)  // The prover can't follow `find` from i128s to floats.
+
+  claim @lists_all_that_stands_above(result)
+  claim every trim in result { @is_needed(trim) }
+
   var trims = List<Trim>()
-  for face in Face.all {
-    for timber in timbers_beside(face) {
-      amount = @height_over(timber, face)
-      if amount > 0.0 and not format.rounds_to_nothing(amount) {
-        trims.push(Trim { timber, face, amount })
-      }
+  for i, (timber, face) in may_stand_above {
+    invariant every trim in trims { @is_needed(trim) }
+    invariant every k in 0..i {
+      @is_covered(trims, may_stand_above[k].0, may_stand_above[k].1)
     }
+
+    amount = @height_over(timber, face)
+    proof measures_the_worst_corner(self, timber, face)
+    prove (amount - @worst_corner(timber, face)).abs() <= 1e-7
+    if amount > 0.0 and not format.rounds_to_nothing(amount) {
+      proof is_well_above(amount, @worst_corner(timber, face))
+      prove @is_needed(Trim { timber, face, amount })
+      trims.push(Trim { timber, face, amount })
+    }
+
+    prove @is_covered(trims, timber, face)
+  }
+
+  prove every timber: Timber, face: Face { @is_covered(trims, timber, face) } by {
+    measures_the_worst_corner(self, timber, face)
   }
 
   trims
