@@ -84,13 +84,9 @@ proof fn measures_the_worst_corner(joint: Joint, timber: Timber, face: Face) {
 
   claim joint.is_measured(timber, face)
 
-  spec sides = joint.ridge.sides
-  spec ends = neighbors(sides.0)
-  prove face == sides.0 or face == sides.1 or face == ends.0 or face == ends.1
   match timber {
     :board => board_is_measured(joint, face)
     :common(own) => {
-      prove own == sides.0 or own == sides.1 or own == ends.0 or own == ends.1
       if joint.ridge.is_side(own) {
         side_is_measured(joint, own, face)
       } else {
