@@ -1,6 +1,6 @@
 # hiproof
 
-Prints a cutting list for a hip roof on a rectangular building, where each face may have its own pitch. The list has every rafter's length and place, the miter and bevel of each compound cut, and each hip's sideways shift and backing bevels. It's geometry only, and doesn't say whether the timber is strong enough.
+Prints a cutting list for a hip roof on a rectangular building, where each face may have its own pitch. The list has every rafter's length and place, the miter and bevel of each compound cut, and each hip's sideways shift and backing bevels. It also says where each face's commons are set against the ridge board, and what to trim there so that nothing stands above the roof. It's geometry only, and doesn't say whether the timber is strong enough.
 
 ## Running it
 Build it with `stet build`, which writes tmp/main. Then:
@@ -16,6 +16,10 @@ Build it with `stet build`, which writes tmp/main. Then:
 
     NORTH-EAST HIP  3" thick, 7' 2 1/4" from point to point
       Shift it 7/16" off the hip line, toward the north face.
+
+    AT THE RIDGE
+      Set the east face's common 3/16" below the ridge board's top.
+      Trim 3/16" off the ridge board, where it stands above the east face.
 
 | Option | What it gives | Default |
 |-|-|-|
@@ -41,6 +45,8 @@ The numbers are those of the rules in NOTES.md.
 | 4 | Every face has a row of jacks at each end. Its bays are the spacing, from the first common on, and it only ends where another jack wouldn't clear the hip. That no jack reaches the other face's common is checked on every roof, which is refused if one does. The commons along the ridge don't overlap, and no bay between them is wider than the spacing unless it has no room for a rafter. | The commons' layout is proved in whole numbers. Finding the ridge, turning that layout into marks on the walls, and where a row's first common stands are only tested. So is any overlap with a hip's ends or the ridge board. |
 | 5 | Each measurement of the roof that's framed is exactly what was typed, as src/notation.stet defines that. | It takes the standard library's word for what a decimal's digits are worth, which a `tested claim` checks. That a good measurement is accepted, and that a likely slip such as `2ft12in` isn't, is only tested. |
 | 6 | A roof that's framed gets its own list and no other, or exit code 3 if that can't be written. A roof that's refused gets its explanation and exit code 1, and no list. Rafters that are thicker than their spacing are refused. | Which other roofs are refused, and what the explanation says, are only tested. |
+| 7 | If a corner of the ridge board's top, or of a common's top cut, is more than 1/32" above any face, there's a trim for that timber and face. Each trim is the height of the worst such corner. Both hold to a millionth of an inch, before rounding. | The corners are measured from the ridge that was found. That its first and last commons cover its ends, equally far in, is checked on every roof. That the list's lengths and marks put the timbers at those corners is only tested. So is that hips, jacks and the commons further along never stand above the roof. |
+| 8 | Each trim's timber has a corner that's more than 0.03" above the plane of the face that's named. | As for rule 7. That the corner is over the face itself, and not just its plane, is only tested. |
 
 The ridge board's height is proved too, given the peak: one edge of its top is in a side face, and the other isn't above the opposite one.
 
@@ -49,8 +55,8 @@ Two jobs are only tested, for all of these. One is matching each option to its f
 The proofs cover the runs that finish. Freedom from crashes is tested at the limits of the measurements, and isn't proved. The ranges of numbers are checked at run time.
 
 ## What's only tested
-The last column above, and the lengths and cuts of hips, commons and the ridge board. Besides examples that were worked by hand, and two whole lists in test/, these run on generated roofs, from ordinary ones to the limits of the pitches:
+The last column above, and the lengths and cuts of hips, commons and the ridge board. So are the `Set` lines, and the order of the `Trim` lines. Besides examples that were worked by hand, and two whole lists in test/, these run on generated roofs, from ordinary ones to the limits of the pitches:
 - src/sheet.tests reads the printed list back. Every line has to be there, and every figure has to be the nearest to the unrounded one.
-- src/assembly.tests builds the roof from that list's words and those unrounded figures. It checks that the timbers meet, lie in the roof's faces and don't overlap, and that no rafter is left out. If the roof is refused, it checks that the reason is true, both unrounded and as it's worded.
+- src/assembly.tests builds the roof from that list's words and those unrounded figures. It checks that the timbers meet, lie in the roof's faces and don't overlap, and that no rafter is left out. It measures every timber's corners against all four faces, and compares those heights with the printed `Set` and `Trim` lines. If the roof is refused, it checks that the reason is true, both unrounded and as it's worded.
 
 Nothing has been compared with another calculator or a real roof, apart from a few figures from a framing square.
