@@ -1,7 +1,8 @@
 # Notes
 
 ## Open questions about the spec
-None.
+- **Should a hip be refused if its seat leaves too little wood?** With `--even-overhang`, a 3 1/2" hip between pitches of 4 and 12 is told to leave 3 5/16" less above the seat on one side. That may be nearly all that a rafter has there, and with any more the raised plate's end would come up through the shallower face. The timbers' depth isn't asked for, so the figure is given and the carpenter judges it.
+- **Should the key's `heel` entry change on raised plates?** It still says to leave the same height on a hip's beveled edges, and to clip the corner of the plates, as the ticket's lists do. A hip's own `It sits on` line overrides it.
 
 ## Rules that must always hold
 1. A hip's two beveled edges stand at the same height, and its bevels lie flush with both faces.
@@ -12,9 +13,13 @@ None.
 6. A roof that can't be framed gets an explanation, and no cutting list.
 7. Any timber that would stand more than 1/32" above the roof is listed, with the trim that brings it down to the face.
 8. I'm never told to trim a timber that doesn't stand above the face that's named.
+9. With `--even-overhang`, every face has the overhang that I typed, and the eaves are level all round.
+10. Wherever the list gives a heel, there's a plate under it, at the height that puts that timber's top in its face.
+
+Rules 1 to 8 hold with `--even-overhang` too.
 
 ## Other rules
-- The walls are all one height and each hip crosses its corner, so a steeper face gets a shorter overhang.
+- Without `--even-overhang`, the walls are all one height and each hip crosses its corner, so a steeper face gets a shorter overhang.
 - The ridge runs between whichever two opposite faces meet lower, even if that's across the building's shorter way. If all four meet at a point, the ridge board is a block as long as a rafter is thick.
 - The ridge board is centered under the peak and isn't backed. It's set low enough to clear the steeper of its two side faces, and ends flush with the outer sides of the first and last commons.
 - Commons are spaced from the ridge's west or south end, and the short bay comes last. One that would overlap the last common stands against it. If there's no room even for that, it's left out, which is the one exception to rule 4 and takes a spacing under twice the rafters' thickness.
@@ -34,3 +39,15 @@ None.
 - A fraction has to be a proper one in halves, quarters and so on to 64ths, a decimal has only zeros after its sixth place, and inches after feet are under 12. A pitch of `1/4` is refused, since it could mean rise over span: write `0.25` or `1/4:12`.
 - A hip's shift that would round to nothing is given as `less than 1/32"`, with its direction. Only a hip between equal pitches is centered on the hip line.
 - Giving an option twice is an error.
+
+### With `--even-overhang`
+- The option takes no value. It changes nothing if there's no overhang, or all four pitches are equal. The rest of these lines are about the other roofs.
+- The shallowest faces' plates stay where they are, and the others are raised so that every rafter keeps the same height above its seat.
+- Hip lines start at the eaves' corners, so the ridge may turn the other way. The key's `hip line` says `from the eaves' corner`.
+- Marks along a wall start at the building's corner. Heights start at the lowest walls, and the summary says `at the lowest walls`.
+- A raised face has a `Raise its plate` line under its heading, unless the raise rounds to nothing. It's marked from the same corner as the commons. At each end the raised part runs to the corner, unless both sides of that hip cross this wall, and then it stops at the side that's nearer the corner. All crossings are at the wall's outside.
+- A jack has a heel only if its long edge crosses its own face's wall. One whose long edge passes beyond the building's corner, or exactly through it, says `no seat` however long it is.
+- Each side of a hip has its `heel` and `corner to side, along wall` measured to the wall that it really crosses, which the row `wall crossed` names on all four hips. A side that goes exactly through the corner may name either.
+- A hip has one level seat, on the steeper face's plate. A line above its table names that plate, and says how much less to leave above the seat at the shallower side's heel. The whole line is left out if that rounds to nothing.
+- A roof is also refused if a face reaches the peak at or outside its wall, or if any common or either side of a hip doesn't cross a wall before its top cut. No explanation has a negative distance.
+- A refusal ends with a line that names `--even-overhang` just when the same roof could be framed without it.
