@@ -5,18 +5,28 @@
 pub type Slope = F64 where 0.005 <= it <= 20.0
 pub type Thickness = F64 where 0.06 <= it <= 12_000.0
 
+// A difference between two plates' heights. The limit is the steepest rise over the longest
+// overhang.
+pub type Step = F64 where -240_001.0 <= it <= 240_001.0
+
+// A mark that's this near a corner is at the corner, whichever way its floats were rounded.
+pub const at_corner = 1e-9
+
 // One side of a hip, as it's seen from the face on that side.
 //
 // In plan, put the building's corner at the origin, with x along this face's wall and y square to
-// it. This face is z = slope * y, and the other is z = other * x. They meet on the hip line, which
-// runs in the direction (slope, other).
+// it. This face is z = slope * y, and the other is z = other * x - step. They meet on the hip line,
+// which runs in the direction (slope, other), and misses the corner if there's a step.
 pub data Side {
   slope: Slope,          // of the face on this side
   other: Slope,          // of the face across the hip
   thickness: Thickness,  // of the hip
+  step: Step = 0.0,      // how much higher this face's plate is than the other's
 }
 
-pub fn Side.opposite(self) -> Side { Side { slope: @other, other: @slope, thickness: @thickness } }
+pub fn Side.opposite(self) -> Side {
+  Side { slope: @other, other: @slope, thickness: @thickness, step: -@step }
+}
 
 // The length of (slope, other), which scales that to a unit step along the hip line.
 fn Side.diagonal(self) -> F64 { (@slope * @slope + @other * @other).sqrt() }
@@ -35,15 +45,40 @@ pub fn Side.shift(self) -> F64 { @width() - @thickness / 2.0 }
 // The slope of the hip itself, which is the same from either side.
 pub fn Side.hip_slope(self) -> F64 { @slope * @other / @diagonal() }
 
-// How far from the corner this side crosses the wall line.
-pub fn Side.wall_crossing(self) -> F64 { @thickness * @other / @diagonal() }
+// How far from the corner the hip line crosses this face's wall line. It's negative beyond the
+// corner.
+fn Side.line_crossing(self) -> F64 { @step / @other }
+
+// The same, for this side of the timber.
+pub fn Side.wall_crossing(self) -> F64 { @line_crossing() + @thickness * @other / @diagonal() }
 
 // The run from the wall line to this side, at `x` from the corner. It's negative in the overhang.
 pub fn Side.run_at(self, x: F64) -> F64 { (x - @wall_crossing()) * @other / @slope }
 
-// The height of the hip line above the walls, square across the timber from the point (x, y).
+// Whether this side passes beyond the corner, and so crosses the other face's wall.
+pub fn Side.misses_own_wall(self) -> Bool { @wall_crossing() < 0.0 }
+
+// How far this side's heel is from the corner, along the wall that it crosses.
+pub fn Side.heel_mark(self) -> F64 {
+  if @misses_own_wall() { @run_at(0.0) } else { @wall_crossing() }
+}
+
+// The run from this face's wall line to this side's heel.
+pub fn Side.heel_run(self) -> F64 {
+  if @misses_own_wall() { @heel_mark() } else { 0.0 }
+}
+
+// How far from the corner this face's plate starts, if it's raised. Beyond the hip's far side, it
+// would come up through the other face.
+pub fn Side.plate_start(self) -> F64 { @opposite().heel_run() }
+
+// The hip's seat is on the higher plate. This is how much less high this side's edge is above the
+// seat, at its heel, than a rafter's top is above its own.
+pub fn Side.less_above_seat(self) -> F64 { max(-@step, 0.0) - @slope * @heel_run() }
+
+// The hip line's height above this face's wall, square across the timber from the point (x, y).
 pub fn Side.hip_height_abreast_of(self, x: F64, y: F64) -> F64 {
-  (@slope * x + @other * y) / @diagonal() * @hip_slope()
+  (@slope * (x - @line_crossing()) + @other * y) / @diagonal() * @hip_slope()
 }
 
 // The bevel that brings one side of the hip's top down to its face.

@@ -9,17 +9,22 @@ pub data Place {
   side: Side,
   stop: F64,        // from the corner to the near side of this face's first common
   other_stop: F64,  // the same on the other face
-  eave_drop: F64,   // how much lower the roof is at the eaves than at the walls
+  eave_drop: F64,   // how much lower the roof is at the eaves than at this face's wall
 }
 
 pub fn Place.opposite(self) -> Place {
-  Place { side: @side.opposite(), stop: @other_stop, other_stop: @stop, eave_drop: @eave_drop }
+  Place {
+    side: @side.opposite(),
+    stop: @other_stop,
+    other_stop: @stop,
+    eave_drop: @eave_drop - @side.step,
+  }
 }
 
 // What's marked and cut on one side of the hip.
 pub data Edge {
   length: F64,  // from the tail cut to the top cut
-  heel: F64,    // from the top cut to the wall line
+  heel: F64,    // from the top cut to the wall that this side crosses
   top: saw.Cut,
   tail: saw.Cut,
 }
@@ -45,7 +50,7 @@ pub fn Place.edge(self) -> Edge {
   parallel_to_eave = @opposite().cheek()
   Edge {
     length: @length_for(rise + @eave_drop),
-    heel: @length_for(rise),
+    heel: @length_for(rise - @side.heel_run() * @side.slope),
     top: if @misses_own_common() { parallel_to_eave } else { @cheek() },
     tail: parallel_to_eave,
   }

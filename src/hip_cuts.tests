@@ -45,3 +45,16 @@ test "between very unequal pitches, a hip has one cheek, against the shallow fac
   expect steep.edge().length > shallow.edge().length
   expect steep.overall_length() == shallow.overall_length()
 }
+
+// The steep wall is moved 5" in under the same roof, which raises it 5". In plan, its own side's
+// heel moves 5" * 5/3 up the hip. The other side crossed 1.2" from the old corner, so moves 3.8" *
+// 5/3.
+test "a raised plate moves a hip's heels, and leaves its lengths as they were" {
+  level = place_of(0.75, 1.0, eave_drop: 15.0)
+  raised = Place { ..level, side: Side { ..level.side, step: -5.0 }, stop: level.stop - 5.0 }
+  expect (raised.overall_length() - level.overall_length()).abs() < 1e-9
+  for (was, now, moved) in [(level, raised, 3.8), (level.opposite(), raised.opposite(), 5.0)] {
+    expect (was.edge().length - now.edge().length).abs() < 1e-9
+    expect (was.edge().heel - now.edge().heel - (moved * 5.0 / 3.0).hypot(moved)).abs() < 1e-9
+  }
+}

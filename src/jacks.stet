@@ -2,7 +2,7 @@
 
 part proofs/jacks
 
-import ./hip { Side, Thickness }
+import ./hip { Side, Thickness, at_corner }
 import ./saw
 
 // A plan distance along a wall from its corner. It's negative beyond the corner, in the overhang.
@@ -27,13 +27,14 @@ pub fn Row.cut(self) -> saw.Cut {
 
 fn Row.jack_at(self, center: Position) -> Jack {
   per_run = (1.0 + @side.slope * @side.slope).sqrt()
-  long_run = @side.run_at(center + @thickness / 2.0)
+  long_edge = center + @thickness / 2.0
+  long_run = @side.run_at(long_edge)
   short_run = @side.run_at(center - @thickness / 2.0)
   Jack {
     center,
     long: (long_run + @overhang) * per_run,
     short: (short_run + @overhang) * per_run,
-    heel: if long_run > 0.0 { long_run * per_run } else { none },
+    heel: if long_run > 0.0 and long_edge > at_corner { long_run * per_run } else { none },
   }
 }
 

@@ -40,3 +40,12 @@ test "the last jack of a long row is the same as that jack by itself" {
 test "there are no jacks if the common is near the corner" {
   expect row_of(0.5, 0.5).jacks(common: 17.0, spacing: 16.0).is_empty()
 }
+
+test "a jack whose long edge isn't inside the corner has no heel, however long it is" {
+  side = Side { slope: 0.5, other: 1.0, thickness: 1.5, step: -12.0 }
+  row = Row { side, thickness: 1.5, overhang: 24.0 }
+  expect row.jack_at(-0.6875).heel.map(format.length) == `2' 0"`
+
+  jack = row.jack_at(each(-0.75, -0.75 + 1e-13, -4.0))
+  expect jack.long > 40.0 and jack.heel is none
+}
