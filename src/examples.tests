@@ -1,6 +1,6 @@
 // Roofs for the other tests.
 
-import ./measure { Dimension, Pitch }
+import ./measure { Dimension, Distance, Pitch }
 import ./roof { Pitches, Roof }
 
 // A roof of 1 1/2" timber on 16" centers, with one pitch north and south and another east and west.
@@ -15,4 +15,8 @@ pub fn plain_roof(length: Dimension, width: Dimension, sides: Pitch, ends: Pitch
     hip_thickness: 1.5,
     ridge_thickness: 1.5,
   }
+}
+
+pub fn with_even_overhang(roof: Roof, overhang: Distance) -> Roof {
+  Roof { ..roof, overhang, even_overhang: true }
 }

@@ -22,7 +22,21 @@ pub data Commons {
 // The jacks of one face at its corner with `neighbor`, longest first.
 pub data CornerJacks { neighbor: Face, cut: saw.Cut, jacks: List<Jack> }
 
-pub data FaceFraming { face: Face, overhang: F64, commons: Commons, corners: List<CornerJacks> }
+// The part of a wall's plate that its face bears on. It's marked from the same corner as the
+// commons.
+pub data Plate {
+  raise: F64,  // above the lowest walls
+  start: F64,
+  end: F64,
+}
+
+pub data FaceFraming {
+  face: Face,
+  overhang: F64,
+  plate: Plate,
+  commons: Commons,
+  corners: List<CornerJacks>,
+}
 
 // `place` is as the hip is seen from `face`.
 pub data Hip { face: Face, neighbor: Face, place: Place }
@@ -30,7 +44,7 @@ pub data Hip { face: Face, neighbor: Face, place: Place }
 pub data RidgeBoard {
   start: F64,  // from the wall of the first end face
   length: F64,
-  height: F64,  // of its top, above the rafters' tops at the walls
+  height: F64,  // of its top, above the rafters' tops at the lowest walls
 }
 
 pub data Framing {
@@ -49,15 +63,16 @@ type Plan { roof: Roof, ridge: Ridge }
 
 fn Plan.joint(self) -> Joint { Joint { roof: @roof, ridge: @ridge } }
 
-// The plan distance from a face's wall to the peak.
-fn Plan.run(self, face: Face) -> F64 { @ridge.peak / @roof.slope(face) }
+// The plan distance from a face's wall to the peak. It's negative if the peak is outside it.
+fn Plan.run(self, face: Face) -> F64 { (@ridge.peak - @roof.raise(face)) / @roof.slope(face) }
 
-// The eaves are level all round, so the shallowest face has the longest overhang.
-fn Plan.eave_drop(self) -> F64 {
-  F64(@roof.overhang) * (Face.all.map(face => @roof.slope(face)).min() else panic("no faces"))
+// How much lower the roof is at the eaves than at the lowest walls.
+fn Plan.eave_drop(self) -> F64 { F64(@roof.overhang) * @roof.least_slope() }
+
+// The eaves are level all round, so on level plates a steeper face has a shorter overhang.
+fn Plan.overhang(self, face: Face) -> F64 {
+  if @roof.has_raised_plates() { F64(@roof.overhang) } else { @eave_drop() / @roof.slope(face) }
 }
-
-fn Plan.overhang(self, face: Face) -> F64 { @eave_drop() / @roof.slope(face) }
 
 // From a face's corner with `neighbor` to the center of the nearest common on that face.
 fn Plan.first_common(self, face: Face, neighbor: Face) -> F64 {
@@ -115,11 +130,21 @@ fn Plan.commons(self, face: Face) -> Commons {
 
 fn Plan.place(self, face: Face, neighbor: Face) -> Place {
   thickness = F64(@roof.hip_thickness)
+  step = @roof.raise(face) - @roof.raise(neighbor)
   Place {
-    side: Side { slope: @roof.slope(face), other: @roof.slope(neighbor), thickness },
+    side: Side { slope: @roof.slope(face), other: @roof.slope(neighbor), thickness, step },
     stop: @stop(face, neighbor),
     other_stop: @stop(neighbor, face),
-    eave_drop: @eave_drop(),
+    eave_drop: @eave_drop() + @roof.raise(face),
+  }
+}
+
+fn Plan.plate(self, face: Face) -> Plate {
+  (first, last) = neighbors(face)
+  Plate {
+    raise: @roof.raise(face),
+    start: @place(face, first).side.plate_start(),
+    end: F64(@roof.wall_length(face)) - @place(face, last).side.plate_start(),
   }
 }
 
@@ -170,6 +195,7 @@ fn Plan.face_framing(self, face: Face) -> FaceFraming {
   FaceFraming {
     face,
     overhang: @overhang(face),
+    plate: @plate(face),
     commons: @commons(face),
     corners: [@corner_jacks(face, first), @corner_jacks(face, last)],
   }

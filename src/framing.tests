@@ -1,4 +1,4 @@
-import ./examples { plain_roof }
+import ./examples { plain_roof, with_even_overhang }
 import ./format
 import ./measure { Inches }
 import ./roof { Pitches }
@@ -81,4 +81,21 @@ test "thick rafters on close centers make a jack hit a common at milder pitches"
   expect frame(Roof { ..house, hip_thickness: 0.75 }) fails Impossible.jack_misses_hip(
     :east, :south,
   )
+}
+
+test "an even overhang raises the steeper faces' plates, between their hips" {
+  framing = frame(with_even_overhang(plain_roof(240, 168, sides: 6, ends: 10), 12))
+  expect framing.eave_drop == 6.0 and framing.faces.all(face => face.overhang == 12.0)
+  expect framing.of(each(:north, :south)).plate == Plate { raise: 0.0, start: 0.0, end: 240.0 }
+
+  Plate { raise, start, end } = framing.of(each(:east, :west)).plate
+  expect [raise, start, end].map(format.length) == [`4"`, `5 7/8"`, `13' 6 1/8"`]
+}
+
+test "an even overhang changes nothing if there's no overhang, or only one pitch" {
+  roof = each(
+    with_even_overhang(plain_roof(240, 168, sides: 7, ends: 10), 0),
+    with_even_overhang(plain_roof(240, 168, sides: 7, ends: 7), 13.1),
+  )
+  expect frame(roof) == frame(Roof { ..roof, even_overhang: false })
 }

@@ -3,12 +3,13 @@
 // Which way the ridge runs and how many commons it takes are decided in whole numbers. With floats,
 // a ridge of exactly six bays could come out a hair over, and get an extra pair of rafters.
 
+import ./measure { Inches }
 import ./roof { Face, Roof, neighbors }
 
 // Lengths are in inches.
 pub data Ridge {
   sides: (Face, Face),  // the faces whose commons bear on the sides of the ridge board
-  peak: F64,            // how much higher the faces meet than they are at the walls
+  peak: F64,            // how much higher the faces meet than they are at the lowest walls
   length: F64,          // between the points where the hip lines meet, which is 0 for a pyramid
   commons: List<F64>,   // their centers, from the first of those points
 }
@@ -30,15 +31,18 @@ pub fn Ridge.is_laid_out(self, roof: Roof) -> Bool {
 // An exact length, as a count of parts. There are `scale` parts in a millionth of an inch.
 data Fraction { parts: i128, scale: i128 }
 
-// What's left of the wall that's parallel to a ridge between `sides`, once the two end faces have
+// The length of a face's base, which is where all four faces are equally high.
+fn base(roof: Roof, face: Face) -> Inches { roof.wall_length(face) + roof.level_margin() * 2 }
+
+// What's left of the base that's parallel to a ridge between `sides`, once the two end faces have
 // climbed to it. It's negative if they would meet below it.
 fn length_between(roof: Roof, sides: (Face, Face)) -> Fraction {
   ends = neighbors(sides.0)
   (a, b) = (i128(roof.pitch(sides.0).units), i128(roof.pitch(sides.1).units))
   (c, d) = (i128(roof.pitch(ends.0).units), i128(roof.pitch(ends.1).units))
   scale = (a + b) * c * d
-  end_runs = roof.wall_length(ends.0).units * (a * b * (c + d))
-  Fraction { parts: roof.wall_length(sides.0).units * scale - end_runs, scale }
+  end_runs = base(roof, ends.0).units * (a * b * (c + d))
+  Fraction { parts: base(roof, sides.0).units * scale - end_runs, scale }
 }
 
 // Puts a common at each end of the ridge, and others on the spacing from the first. One that would
@@ -89,10 +93,11 @@ pub fn find(roof: Roof) -> Ridge {
   Fraction { parts, scale } = length_between(roof, sides)
   centers = common_centers(parts, roof.spacing.units * scale, roof.rafter_thickness.units * scale)
   parts_per_inch = F64(scale) * 1e6
-  span = F64(roof.wall_length(neighbors(sides.0).0))
+  span = F64(base(roof, neighbors(sides.0).0))
+  base_drop = F64(roof.level_margin()) * roof.least_slope()
   Ridge {
     sides,
-    peak: span / (1.0 / roof.slope(sides.0) + 1.0 / roof.slope(sides.1)),
+    peak: span / (1.0 / roof.slope(sides.0) + 1.0 / roof.slope(sides.1)) - base_drop,
     length: F64(parts) / parts_per_inch,
     commons: centers.map(center => F64(center) / parts_per_inch),
   }

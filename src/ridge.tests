@@ -1,4 +1,4 @@
-import ./examples { plain_roof }
+import ./examples { plain_roof, with_even_overhang }
 import ./format
 import ./roof { Pitches }
 
@@ -46,4 +46,24 @@ test "a ridge that's shorter than a rafter is thick has one common, in its middl
 test "the largest measurements don't overflow" {
   largest = plain_roof(12_000, each(12_000, 0.0625), sides: 240, ends: 240)
   expect find(Roof { ..largest, spacing: 12_000, rafter_thickness: 12_000 }).commons.size == 1
+}
+
+// The eaves are 12' by 18', and the sides climb 4' 6" from them. Each end takes 5' 4.8" to do that.
+test "an even overhang can turn the ridge" {
+  house = plain_roof(96, 168, sides: 6, ends: 10)
+  expect find(Roof { ..house, overhang: 24 }).sides == (:east, :west)
+
+  ridge = find(with_even_overhang(house, 24))
+  expect ridge.sides == (:north, :south)
+  expect (format.length(ridge.length), format.length(ridge.peak)) == (`1' 2 3/8"`, `3' 6"`)
+}
+
+test "a pyramid over the eaves is recognized exactly" {
+  pyramid = find(with_even_overhang(plain_roof(240 - 26, 336 - 26, sides: 5, ends: 7), 13))
+  expect (pyramid.length, pyramid.commons) == (0.0, [0.0])
+}
+
+test "the longest even overhang doesn't overflow" {
+  largest = with_even_overhang(plain_roof(12_000, 12_000, sides: 240, ends: 239.999999), 12_000)
+  expect find(largest).commons.size == 1
 }

@@ -22,6 +22,7 @@ pub data Roof {
   rafter_thickness: Dimension,
   hip_thickness: Dimension,
   ridge_thickness: Dimension,
+  even_overhang: Bool = false,  // whether the steeper faces have that overhang too
 }
 
 pub fn Roof.pitch(self, face: Face) -> Pitch {
@@ -40,4 +41,24 @@ pub fn Roof.wall_length(self, face: Face) -> Dimension {
     :north | :south => @length
     :east | :west => @width
   }
+}
+
+pub fn Roof.least_slope(self) -> Slope {
+  min(min(@slope(:north), @slope(:east)), min(@slope(:south), @slope(:west)))
+}
+
+// With no overhang or only one pitch, the overhang is even on level plates.
+pub fn Roof.has_raised_plates(self) -> Bool {
+  @even_overhang and @overhang > 0 and Face.all.any(face => @pitch(face) != @pitches.north)
+}
+
+// How far outside the walls all four faces are equally high. The hip lines start from the corners
+// of that outline.
+pub fn Roof.level_margin(self) -> Distance {
+  if @has_raised_plates() { @overhang } else { 0 }
+}
+
+// How much higher a face's plate is than the lowest.
+pub fn Roof.raise(self, face: Face) -> F64 {
+  F64(@level_margin()) * (@slope(face) - @least_slope())
 }

@@ -169,7 +169,7 @@ fn Reader.jacks(edit self, face: Face, row: CornerJacks) {
 }
 
 fn Reader.face(edit self, roof: Roof, framed: FaceFraming) {
-  FaceFraming { face, overhang, commons, corners } = framed
+  FaceFraming { face, overhang, plate: _, commons, corners } = framed
   title = @line("{face.name.upper_ascii()} FACE  _ in 12, overhang _")
   expect Inches.read(title[0]) == roof.pitch(face)
   check_length(title[1], overhang)
