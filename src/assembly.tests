@@ -81,6 +81,26 @@ fn slope_of(roof: Roof, face: Face) -> F64 { F64(roof.pitch(face)) / 12.0 }
 
 fn opposite_of(face: Face) -> Face { Face.all[(Int(face) + 2) % 4] }
 
+// How far outside the walls the hip lines start.
+fn margin_of(roof: Roof) -> F64 {
+  if roof.even_overhang { F64(roof.overhang) } else { 0.0 }
+}
+
+// How far below the lowest walls they start.
+fn depth_of(roof: Roof) -> F64 {
+  margin_of(roof) * (Face.all.map(face => slope_of(roof, face)).min() else panic("it has faces"))
+}
+
+// The height of a face's plane, at a distance in from its wall.
+fn height_in(roof: Roof, face: Face, from_wall: F64) -> F64 {
+  slope_of(roof, face) * (from_wall + margin_of(roof)) - depth_of(roof)
+}
+
+// How far in from its wall a face's plane reaches a height.
+fn run_to(roof: Roof, face: Face, height: F64) -> F64 {
+  (height + depth_of(roof)) / slope_of(roof, face) - margin_of(roof)
+}
+
 // The height of a face's plane, even where that's above the roof.
 fn plane_at(roof: Roof, face: Face, point: Point) -> F64 {
   from_wall = match face {
@@ -90,7 +110,7 @@ fn plane_at(roof: Roof, face: Face, point: Point) -> F64 {
     :west => point.east
   }
 
-  slope_of(roof, face) * from_wall
+  height_in(roof, face, from_wall)
 }
 
 // A hip roof is as high as the lowest of its four planes.
@@ -393,7 +413,8 @@ fn assemble(roof: Roof, sheet: Sheet) {
 // How high a face and the one opposite would meet, if the other two weren't there.
 fn meeting_height(roof: Roof, face: Face) -> F64 {
   (slope, opposite) = (slope_of(roof, face), slope_of(roof, opposite_of(face)))
-  F64(roof.wall_length(neighbors(face).0)) * slope * opposite / (slope + opposite)
+  span = F64(roof.wall_length(neighbors(face).0)) + 2.0 * margin_of(roof)
+  span * slope * opposite / (slope + opposite) - depth_of(roof)
 }
 
 fn peak_of(roof: Roof) -> F64 {
@@ -402,34 +423,47 @@ fn peak_of(roof: Roof) -> F64 {
 
 // From a face's corner with `neighbor` to the center of its nearest common.
 fn first_common(roof: Roof, face: Face, neighbor: Face) -> F64 {
-  apex = peak_of(roof) / slope_of(roof, neighbor)
-  top = F64(roof.wall_length(face)) * (1.0 - peak_of(roof) / meeting_height(roof, neighbor))
+  apex = run_to(roof, neighbor, peak_of(roof))
+  top = F64(roof.wall_length(face)) - apex - run_to(roof, opposite_of(neighbor), peak_of(roof))
   if top < F64(roof.rafter_thickness) - 1e-9 { apex + top / 2.0 } else { apex }
+}
+
+// From the same corner to where the hip's side crosses that face's wall line.
+fn hip_crossing(roof: Roof, face: Face, neighbor: Face) -> F64 {
+  turn = slope_of(roof, neighbor).atan2(slope_of(roof, face))
+  run_to(roof, neighbor, height_in(roof, face, 0.0)) + F64(roof.hip_thickness) * turn.sin()
 }
 
 // Checks that what a refusal says is so, since refusing every roof would pass the other checks.
 fn check_refusal(roof: Roof, reason: Impossible) {
   half_rafter = F64(roof.rafter_thickness) / 2.0
+  tie = if roof.even_overhang { 1e-9 } else { 0.0 }
   match reason {
     :rafters_overlap(thickness, spacing) => {
       expect (thickness, spacing) == (F64(roof.rafter_thickness), F64(roof.spacing))
       expect thickness > spacing
     }
     :ridge_over_wall(face, run) => {
-      expect is_close(run * slope_of(roof, face), meeting_height(roof, face))
+      expect is_close(height_in(roof, face, run), meeting_height(roof, face))
       expect is_close(meeting_height(roof, face), peak_of(roof))
-      expect run <= F64(roof.ridge_thickness) / 2.0
+      expect 0.0 < run <= F64(roof.ridge_thickness) / 2.0 + tie
     }
-    :no_room_for_hip(face, neighbor, common, needed) => {
-      turn = slope_of(roof, neighbor).atan2(slope_of(roof, face))
+    :peak_outside_wall(face, distance) =>
+      expect distance >= 0.0 and is_close(height_in(roof, face, -distance), peak_of(roof))
+    :no_room_for_hip(face, neighbor, common, needed)
+        | :hip_is_too_far_along(face, neighbor, common, needed) => {
       expect is_close(common, first_common(roof, face, neighbor))
-      expect is_close(needed - half_rafter, F64(roof.hip_thickness) * turn.sin())
-      expect common <= needed
+      expect is_close(needed - half_rafter, hip_crossing(roof, face, neighbor))
+      expect 0.0 < common <= needed + tie and needed >= half_rafter
+    }
+    :common_misses_wall(face, neighbor, common, needed) => {
+      expect is_close(common, first_common(roof, face, neighbor))
+      expect 0.0 < common <= needed + tie and needed == half_rafter
     }
     :jack_misses_hip(face, neighbor) | :jack_is_crowded(face, neighbor) => {
       turn = slope_of(roof, neighbor).atan2(slope_of(roof, face))
       long_edge = first_common(roof, face, neighbor) - F64(roof.spacing) + half_rafter
-      run = (long_edge - F64(roof.hip_thickness) * turn.sin()) * turn.tan()
+      run = (long_edge - hip_crossing(roof, face, neighbor)) * turn.tan()
       expect run > first_common(roof, neighbor, face) - half_rafter - tolerance
     }
   }
@@ -441,6 +475,10 @@ table Cause | pattern: Str {
   barely    | "Rafters that are _ thick would overlap on centers just under that."
   ridge     | "The _ face reaches the peak only _ in from its wall, _"
   hip       | "The _ face reaches the peak so soon _ centered _ from _ more than _ away _"
+  outside   | "The _ face reaches the peak _ outside its wall, _"
+  over      | "The _ face reaches the peak right over its wall, _"
+  common    | "The _ face reaches the peak so near _ centered _ from _ more than _ away _"
+  moved     | "The _ face is steeper than the _ face, _ centered _ from _ more than _ away _"
   steep     | "The _ face is so much steeper than the _ face that its longest jack _"
   crowded   | "The rafters are so close together that _"
 }
@@ -455,13 +493,23 @@ fn check_explanation(roof: Roof, explanation: Str) {
     :overlap => expect inches_in(blanks[0]) > inches_in(blanks[1])
     :barely => expect 0 < roof.rafter_thickness - roof.spacing <= 0.0625
     :ridge => expect inches_in(blanks[1]) <= F64(roof.ridge_thickness) / 2.0 + 1.0 / 32.0
-    :hip => expect inches_in(blanks[2]) <= inches_in(blanks[4])
+    :hip | :common => expect 0.0 <= inches_in(blanks[2]) <= inches_in(blanks[4])
+    :outside => {
+      expect inches_in(blanks[1]) > 0.0
+      expect rounds_to(run_to(roof, face_named(blanks[0]), peak_of(roof)), -inches_in(blanks[1]))
+    }
+    :over => expect rounds_to(run_to(roof, face_named(blanks[0]), peak_of(roof)), 0.0)
+    :moved => {
+      expect roof.even_overhang
+      expect roof.pitch(face_named(blanks[0])) > roof.pitch(face_named(blanks[1]))
+      expect 0.0 <= inches_in(blanks[3]) <= inches_in(blanks[5])
+    }
     :steep => expect roof.pitch(face_named(blanks[0])) > roof.pitch(face_named(blanks[1])) * 2
     :crowded => expect roof.spacing < roof.rafter_thickness * 2
   }
 
   // The advice is to change a pitch just when one is blamed.
-  expect advice.contains("pitch") == (cause is :ridge | :hip | :steep)
+  expect advice.contains("pitch") == (cause is not :overlap | :barely | :crowded)
 }
 
 // Assembles a roof, or else checks why it was refused and returns that.

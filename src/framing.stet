@@ -1,7 +1,7 @@
 // Puts a whole roof together: the ridge, the rafters of each face and the four hips. Lengths are in
 // inches and angles in radians.
 
-import ./hip { Side }
+import ./hip { Side, hair }
 import ./hip_cuts { Place }
 import ./impossible { Impossible }
 import ./jacks { Jack }
@@ -148,20 +148,41 @@ fn Plan.plate(self, face: Face) -> Plate {
   }
 }
 
-// Fails unless every common and every side of a hip crosses its wall before its top cut.
+// Round measurements can put a top cut exactly over a raised roof's wall, and floats a hair inside.
+fn Plan.least_bearing(self) -> F64 {
+  if @roof.has_raised_plates() { hair } else { 0.0 }
+}
+
+// Fails unless a face's first common is all on its wall, and clear of where the hip crosses that.
+fn Plan.check_corner(self, face: Face, neighbor: Face) {
+  side = @place(face, neighbor).side
+  common = @first_common(face, neighbor)
+  needed = max(side.wall_crossing(), 0.0) + F64(@roof.rafter_thickness) / 2.0
+  if common > needed + @least_bearing() { return }
+
+  if side.misses_own_wall() {
+    fail Impossible.common_misses_wall(face, neighbor, common, needed)
+  }
+
+  if side.step > 0.0 {
+    fail Impossible.hip_is_too_far_along(face, neighbor, common, needed)
+  }
+
+  fail Impossible.no_room_for_hip(face, neighbor, common, needed)
+}
+
+// Fails unless every common and every side of a hip crosses a wall before its top cut.
 fn Plan.check_bearing(self) {
+  for face in Face.all {
+    if @run(face) <= 0.0 { fail Impossible.peak_outside_wall(face, -@run(face)) }
+  }
+
   for face in [@ridge.sides.0, @ridge.sides.1] {
-    if @run_to_board(face) <= 0.0 { fail Impossible.ridge_over_wall(face, @run(face)) }
+    if @run_to_board(face) <= @least_bearing() { fail Impossible.ridge_over_wall(face, @run(face)) }
   }
 
   for face in Face.all {
-    for neighbor in [neighbors(face).0, neighbors(face).1] {
-      common = @first_common(face, neighbor)
-      needed = @place(face, neighbor).side.wall_crossing() + F64(@roof.rafter_thickness) / 2.0
-      if common <= needed {
-        fail Impossible.no_room_for_hip(face, neighbor, common, needed)
-      }
-    }
+    for neighbor in [neighbors(face).0, neighbors(face).1] { @check_corner(face, neighbor) }
   }
 }
 

@@ -99,3 +99,32 @@ test "an even overhang changes nothing if there's no overhang, or only one pitch
   )
   expect frame(roof) == frame(Roof { ..roof, even_overhang: false })
 }
+
+// The sides climb 20" from the eaves, which the ends do 4" before they reach their walls.
+test "a peak outside the walls is refused" {
+  expect frame(
+    with_even_overhang(plain_roof(120, 72, sides: 4, ends: 12), 24)
+  ) fails Impossible.peak_outside_wall(:east, _)
+}
+
+// Each of these puts the first common's side exactly on the building's corner.
+test "a common has to be all on its wall" {
+  overhang = Inches(each(10..30))
+  width = overhang * 4 + 4.5
+  (sides, ends) = each((Inches(4), Inches(12)), (Inches(5), Inches(15)), (Inches(7), Inches(21)))
+  roof = Roof {
+    ..with_even_overhang(plain_roof(120, width, sides, ends), overhang),
+    hip_thickness: 1,
+  }
+
+  expect frame(roof) fails Impossible.common_misses_wall(:north, :west, _, _)
+  expect frame(Roof { ..roof, width: width + 0.000001 }).of(:west).commons.heel > 0.0
+}
+
+// The hip line crosses the east wall 4" from the corner, and its side 1 1/2" further on.
+test "a hip has to cross the raised wall before it meets that face's common" {
+  house = with_even_overhang(plain_roof(120, 12.5, sides: 9, ends: 12), 12)
+  roof = Roof { ..house, hip_thickness: 2.5 }
+  expect frame(roof) fails Impossible.hip_is_too_far_along(:east, :south, _, _)
+  expect frame(Roof { ..roof, width: 12.500001 }).hips[0].place.opposite().edge().heel > 0.0
+}

@@ -9,8 +9,8 @@ pub type Thickness = F64 where 0.06 <= it <= 12_000.0
 // overhang.
 pub type Step = F64 where -240_001.0 <= it <= 240_001.0
 
-// A mark that's this near a corner is at the corner, whichever way its floats were rounded.
-pub const at_corner = 1e-9
+// Two marks that are this close are the same, whichever way their floats were rounded.
+pub const hair = 1e-9
 
 // One side of a hip, as it's seen from the face on that side.
 //

@@ -2,7 +2,7 @@
 
 part proofs/jacks
 
-import ./hip { Side, Thickness, at_corner }
+import ./hip { Side, Thickness, hair }
 import ./saw
 
 // A plan distance along a wall from its corner. It's negative beyond the corner, in the overhang.
@@ -17,7 +17,7 @@ pub data Jack {
   center: Position,
   long: F64,   // from the tail to the long point
   short: F64,  // from the tail to the short point
-  heel: F64?,  // from the long point to the wall line, unless the jack is all in the overhang
+  heel: F64?,  // from the long point to the wall, if its long edge crosses that
 }
 
 // The cut at the top of every jack in the row.
@@ -34,7 +34,7 @@ fn Row.jack_at(self, center: Position) -> Jack {
     center,
     long: (long_run + @overhang) * per_run,
     short: (short_run + @overhang) * per_run,
-    heel: if long_run > 0.0 and long_edge > at_corner { long_run * per_run } else { none },
+    heel: if long_run > 0.0 and long_edge > hair { long_run * per_run } else { none },
   }
 }
 
