@@ -20,6 +20,7 @@ data Options {
   west: Text?,             // the west face's pitch
   spacing: Text = "16",    // of the rafters, center to center
   overhang: Text = "0",    // measured level, on the shallowest face
+  even_overhang: Bool,     // give every face that overhang, and raise the steeper ones' plates
   rafter: Text = "1-1/2",  // the thickness of the commons and jacks
   hip: Text = "1-1/2",     // the thickness of the hips
   ridge: Text = "1-1/2",   // the thickness of the ridge board
@@ -35,6 +36,7 @@ Options is cli.Cli {
   west as "--west PITCH",
   spacing as "--spacing LENGTH",
   overhang as "--overhang LENGTH",
+  even_overhang as "--even-overhang",
   rafter as "--rafter LENGTH",
   hip as "--hip LENGTH",
   ridge as "--ridge LENGTH"
@@ -58,6 +60,7 @@ spec fn is_as_typed(roof: Roof, options: Options) -> Bool {
     and is_pitch_as_typed(roof.pitches.south, options.south, options.pitch)
     and is_pitch_as_typed(roof.pitches.west, options.west, options.pitch)
     and measure.is_length(options.overhang.bytes, roof.overhang.units)
+    and roof.even_overhang == options.even_overhang
     and measure.is_length(options.spacing.bytes, roof.spacing.units)
     and measure.is_length(options.rafter.bytes, roof.rafter_thickness.units)
     and measure.is_length(options.hip.bytes, roof.hip_thickness.units)
@@ -91,6 +94,7 @@ fn read_roof(options: Options) -> Roof {
     rafter_thickness: option("rafter", options.rafter, measure.dimension),
     hip_thickness: option("hip", options.hip, measure.dimension),
     ridge_thickness: option("ridge", options.ridge, measure.dimension),
+    even_overhang: options.even_overhang,
   }
 }
 
@@ -135,6 +139,12 @@ fn main() -> u8 {
   claim never uses Console except [io.write_stdout, cli.read, cli.report]
 
   options = cli.read<Options>("hiproof", reject_repeats: true) catch e { return cli.report(e) }
+
+  // `reject_repeats` only covers the options that take a value.
+  if Env.args().count(word => word == "--even-overhang") > 1 {
+    return cli.report(cli.invalid("hiproof", "--even-overhang was given twice"))
+  }
+
   roof = read_roof(options) catch e {
     io.print_error("hiproof: {e.message}")
     return 2

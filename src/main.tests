@@ -3,6 +3,7 @@ import server/scenarios { CommandResult, run_command }
 
 const unequal: [u8] = embed "../test/unequal.txt"
 const one_cut: [u8] = embed "../test/one_cut.txt"
+const raised: [u8] = embed "../test/raised.txt"
 
 fn with_tool(scene: fn()) { scenarios.run(main, autostart: false, scene) }
 
@@ -252,5 +253,131 @@ test "a trim is listed from just over a 32nd of an inch" with scenarios {
     house = "--length 20ft --width 14ft --pitch 6"
     expect at_the_ridge("{house} --east 6.499999").ends_with("Nothing needs trimming.")
     expect at_the_ridge("{house} --east 6.500001").count(`Trim 1/16"`) == 3
+  })
+}
+
+test "the whole list, for an even overhang on plates at three heights" with scenarios {
+  with_tool(() => {
+    roof = "--length 18ft --width 10ft --pitch 6 --north 9 --east 12 --overhang 18 --hip 3"
+    expect list_for("{roof} --even-overhang").bytes == raised
+  })
+}
+
+// What a list says of the ridge's direction, the plates and the north-east hip's seat.
+fn about_plates(arguments: Str) -> Text {
+  topics = ["ridge runs", "FACE", "plate", "  heel  ", "wall crossed", "corner to side"]
+  list_for(arguments)
+    .cut_text("SOUTH-EAST HIP").0
+    .lines()
+    .filter(line => topics.any(topic => line.contains(topic)))
+    .map(line => line.words().list().join(" "))
+    .join("\n")
+}
+
+test "both sides of a hip cross the raised wall, whose plate stops at the nearer" with scenarios {
+  with_tool(() => {
+    lines = about_plates(
+      "--length 20ft --width 14ft --pitch 6 --east 10 --west 10 " + "--overhang 12 --even-overhang"
+    )
+    expect lines == """
+      The ridge runs west to east, for 12' 4 13/16" between the hip lines.
+      NORTH FACE 6 in 12, overhang 1' 0"
+      EAST FACE 10 in 12, overhang 1' 0"
+      Raise its plate 4", between 5 7/8" and 13' 6 1/8" from the south-east corner.
+      SOUTH FACE 6 in 12, overhang 1' 0"
+      WEST FACE 10 in 12, overhang 1' 0"
+      Raise its plate 4", between 5 7/8" and 13' 6 1/8" from the south-west corner.
+      It sits on the east plate. Leave 1 1/16" less above the seat on its north side.
+      heel 7' 10 7/8" 7' 10 1/2"
+      wall crossed east east
+      corner to side, along wall 5 7/8" 8 3/4"
+      """
+  })
+}
+
+test "an even overhang turns the ridge along the shorter walls" with scenarios {
+  with_tool(() => {
+    lines = about_plates(
+      "--even-overhang --length 8ft --width 14ft --pitch 6 --east 10 --west 10 " + "--overhang 24"
+    )
+    expect lines == """
+      The ridge runs west to east, for 1' 2 3/8" between the hip lines.
+      NORTH FACE 6 in 12, overhang 2' 0"
+      EAST FACE 10 in 12, overhang 2' 0"
+      Raise its plate 8", between 1' 1 7/8" and 12' 10 1/8" from the south-east corner.
+      SOUTH FACE 6 in 12, overhang 2' 0"
+      WEST FACE 10 in 12, overhang 2' 0"
+      Raise its plate 8", between 1' 1 7/8" and 12' 10 1/8" from the south-west corner.
+      It sits on the east plate. Leave 1 1/16" less above the seat on its north side.
+      heel 7' 0 11/16" 7' 0 3/8"
+      wall crossed east east
+      corner to side, along wall 1' 1 7/8" 1' 4 3/4"
+      """
+  })
+}
+
+test "a plate runs to a corner that its hip straddles, and a tiny raise isn't listed"
+    with scenarios {
+  with_tool(() => {
+    lines = about_plates(
+      "--length 12ft --width 8ft --pitch 8 --east 9 --west 8.02 "
+        + "--overhang 6 --hip 3-1/2 --even-overhang"
+    )
+    expect lines == """
+      The ridge runs west to east, for 4' 6 1/8" between the hip lines.
+      NORTH FACE 8 in 12, overhang 6"
+      EAST FACE 9 in 12, overhang 6"
+      Raise its plate 1/2", between 0" and 8' 0" from the south-east corner.
+      SOUTH FACE 8 in 12, overhang 6"
+      WEST FACE 8.02 in 12, overhang 6"
+      It sits on the east plate. Leave 1/2" less above the seat on its north side.
+      heel 5' 6 1/16" 5' 6 1/16"
+      wall crossed north east
+      corner to side, along wall 1 15/16" 3 1/16"
+      """
+  })
+}
+
+test "a hip with one cut sits on a raised plate" with scenarios {
+  with_tool(() => {
+    lines = about_plates(
+      "--length 11ft --width 14ft --pitch 4 --north 12 --south 12 "
+        + "--overhang 16 --spacing 24 --even-overhang"
+    )
+    expect lines == """
+      The ridge runs south to north, for 12' 1 5/16" between the hip lines.
+      NORTH FACE 12 in 12, overhang 1' 4"
+      Raise its plate 10 11/16", between 2' 3 3/4" and 8' 8 1/4" from the north-west corner.
+      EAST FACE 4 in 12, overhang 1' 4"
+      SOUTH FACE 12 in 12, overhang 1' 4"
+      Raise its plate 10 11/16", between 2' 3 3/4" and 8' 8 1/4" from the south-west corner.
+      WEST FACE 4 in 12, overhang 1' 4"
+      It sits on the north plate. Leave 1 7/16" less above the seat on its east side.
+      heel 2' 11 1/8" 2' 11 1/8"
+      wall crossed north north
+      corner to side, along wall 2' 8 1/2" 2' 3 3/4"
+      """
+  })
+}
+
+test "--even-overhang changes no list or refusal if no plate needs raising" with scenarios {
+  with_tool(() => {
+    for roof in [
+      "--length 10ft --width 8ft --pitch 8 --overhang 16",
+      "--length 10ft --width 8ft --pitch 6 --east 10",
+      "--length 10ft --width 3in --pitch 8 --overhang 16",
+      "--length 30ft --width 20ft --pitch 1 --east 60",
+    ] {
+      expect run_command("{roof} --even-overhang") == run_command(roof)
+    }
+  })
+}
+
+test "--even-overhang takes no value, and is only given once" with scenarios {
+  with_tool(() => {
+    for extra in ["=yes", " 12", " --even-overhang"] {
+      run = run_command("--length 10ft --width 8ft --pitch 8 --even-overhang{extra}")
+      expect (run.exit_code, run.stdout) == (2, "")
+    }
   })
 }

@@ -2,7 +2,7 @@
 
 import unicode { Align }
 import ./format { angle, length, rounds_to_nothing }
-import ./framing { Commons, CornerJacks, FaceFraming, Framing, Hip }
+import ./framing { Commons, CornerJacks, FaceFraming, Framing, Hip, Plate }
 import ./hip_cuts { Place }
 import ./measure { Dimension }
 import ./ridge_joint { Trim }
@@ -10,20 +10,23 @@ import ./roof { Face, Roof, neighbors }
 
 const marks_per_line = 6
 
-const key = """
-  HOW TO READ THIS
-    length    Along the top edge, from the tail cut to the top cut. Allow stock for their slant.
-    long      A jack's long point is on the side away from the corner.
-    heel      From the top cut (a jack's long point) to the outside of the wall. Leave the same
-              plumb height above the seat there on every rafter, and on a hip's beveled edges.
-              Clip the corner of the plates to clear the hip's heel.
-    center    From the building's corner, along the wall. A minus is out in the overhang.
-    miter     With the timber on its wide side, swing the saw this far off square.
-    bevel     Tilt the blade this far. If it won't go, mark both sides and cut by hand.
-    hip line  Where the two faces meet, from the building's corner up to the ridge.
-    trim      Measured plumb, at the corner that stands furthest above the face.
-
+fn key(roof: Roof) -> Text {
+  outline = if roof.has_raised_plates() { "eaves'" } else { "building's" }
   """
+    HOW TO READ THIS
+      length    Along the top edge, from the tail cut to the top cut. Allow stock for their slant.
+      long      A jack's long point is on the side away from the corner.
+      heel      From the top cut (a jack's long point) to the outside of the wall. Leave the same
+                plumb height above the seat there on every rafter, and on a hip's beveled edges.
+                Clip the corner of the plates to clear the hip's heel.
+      center    From the building's corner, along the wall. A minus is out in the overhang.
+      miter     With the timber on its wide side, swing the saw this far off square.
+      bevel     Tilt the blade this far. If it won't go, mark both sides and cut by hand.
+      hip line  Where the two faces meet, from the {outline} corner up to the ridge.
+      trim      Measured plumb, at the corner that stands furthest above the face.
+
+    """
+}
 
 // Lines up the rows' cells, to the right after the first `labels` of them.
 fn table_of(rows: [List<Text>], labels: Size) -> Text {
@@ -46,16 +49,23 @@ fn summary(roof: Roof, framing: Framing) -> Text {
     "The ridge runs {start.name} to {end.name}, for {length(ridge.length)} between the hip lines."
   }
 
+  walls = if roof.has_raised_plates() { "lowest walls" } else { "walls" }
   """
     ROOF  {given(roof.length)} west to east by {given(roof.width)} south to north
       Rafters are {given(roof.rafter_thickness)} thick, on {given(roof.spacing)} centers.
       {top}
       Cut the {given(roof.ridge_thickness)} ridge board {length(board.length)} long.
       It starts {length(board.start)} in from the {start.name} wall, in line with that face's common.
-      From the rafters' tops at the walls, the peak is {length(ridge.peak)} up,
+      From the rafters' tops at the {walls}, the peak is {length(ridge.peak)} up,
       the ridge board's top is {length(board.height)} up, and the eaves are {length(eave_drop)} down.
 
     """
+}
+
+fn plate_line(face: Face, plate: Plate) -> Text {
+  if rounds_to_nothing(plate.raise) { return "" }
+  "  Raise its plate {length(plate.raise)}, between {length(plate.start)} and {length(plate.end)} "
+    + "from the {corner_name(face, neighbors(face).0)} corner.\n"
 }
 
 fn commons_section(face: Face, commons: Commons) -> Text {
@@ -85,6 +95,7 @@ fn face_section(roof: Roof, framed: FaceFraming) -> Text {
   face = framed.face
   pitch = roof.pitch(face).text().without_trailing_zeros()
   "{face.name.upper_ascii()} FACE  {pitch} in 12, overhang {length(framed.overhang)}\n"
+    + plate_line(face, framed.plate)
     + commons_section(face, framed.commons)
     + framed.corners.map(row => jacks_section(face, row)).join("")
 }
@@ -108,13 +119,34 @@ fn top_line(hip: Hip) -> Text {
   }
 }
 
+fn seat_line(hip: Hip) -> Text {
+  (steeper, shallower, less) = if hip.place.side.step > 0.0 {
+    (hip.face, hip.neighbor, hip.place.side.opposite().less_above_seat())
+  } else {
+    (hip.neighbor, hip.face, hip.place.side.less_above_seat())
+  }
+
+  if rounds_to_nothing(less) { return "" }
+  "  It sits on the {steeper.name} plate. "
+    + "Leave {length(less)} less above the seat on its {shallower.name} side.\n"
+}
+
+fn walls_row(hip: Hip) -> List<Text> {
+  near = if hip.place.side.misses_own_wall() { hip.neighbor } else { hip.face }
+  far = if hip.place.side.opposite().misses_own_wall() { hip.face } else { hip.neighbor }
+  ["wall crossed", near.name, far.name]
+}
+
 fn hip_section(roof: Roof, hip: Hip) -> Text {
   places = [hip.place, hip.place.opposite()]
-  rows = [
+  var rows: List<List<Text>> = [
     ["", "{hip.face.name} side", "{hip.neighbor.name} side"],
     hip_row("length", places, place => length(place.edge().length)),
     hip_row("heel", places, place => length(place.edge().heel)),
-    hip_row("corner to side, along wall", places, place => length(place.side.wall_crossing())),
+  ]
+  if roof.has_raised_plates() { rows.push(walls_row(hip)) }
+  rows += [
+    hip_row("corner to side, along wall", places, place => length(place.side.heel_mark())),
     hip_row("top miter", places, place => angle(place.edge().top.miter)),
     hip_row("top bevel", places, place => angle(place.edge().top.bevel)),
     hip_row("tail miter", places, place => angle(place.edge().tail.miter)),
@@ -128,6 +160,7 @@ fn hip_section(roof: Roof, hip: Hip) -> Text {
     + "thick, {length(hip.place.overall_length())} from point to point\n"
     + "  {shift_line(hip)}\n"
     + "  {top_line(hip)}\n"
+    + seat_line(hip)
     + table_of(rows, labels: 1)
 }
 
@@ -171,6 +204,6 @@ pub fn cutting_list(roof: Roof, framing: Framing) -> Text {
   for framed in framing.faces { sections.push(face_section(roof, framed)) }
   for hip in framing.hips { sections.push(hip_section(roof, hip)) }
   sections.push(ridge_section(framing))
-  sections.push(key)
+  sections.push(key(roof))
   sections.join("\n")
 }
