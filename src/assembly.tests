@@ -466,6 +466,7 @@ fn check_refusal(roof: Roof, reason: Impossible) {
       run = (long_edge - hip_crossing(roof, face, neighbor)) * turn.tan()
       expect run > first_common(roof, neighbor, face) - half_rafter - tolerance
     }
+    :only_on_raised_plates(cause) => check_refusal(roof, cause)
   }
 }
 
@@ -483,9 +484,21 @@ table Cause | pattern: Str {
   crowded   | "The rafters are so close together that _"
 }
 
+fn can_be_framed(roof: Roof) -> Bool {
+  _ = frame(roof) catch _ { return false }
+  true
+}
+
 // Checks that an explanation is true as a carpenter reads it, from its words and rounded figures.
 fn check_explanation(roof: Roof, explanation: Str) {
-  [sentence, advice] = explanation.lines() else panic("it's a cause and some advice")
+  var lines = explanation.lines()
+  if can_be_framed(Roof { ..roof, even_overhang: false }) {
+    expect lines.pop() is some(last)
+      and last.starts_with("It could be framed without --even-overhang")
+  }
+
+  expect not lines.any(line => line.contains("--even-overhang"))
+  [sentence, advice] = lines else panic("it's a cause and some advice")
   [(cause, blanks)] = Cause.all.filter_map(
     cause => some((cause, try blanks_in(sentence, cause.pattern)))
   ) else panic("it isn't one of the known sentences")

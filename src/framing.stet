@@ -249,6 +249,32 @@ spec fn Plan.is_sound_row(self, face: Face, overhang: F64, row: CornerJacks) -> 
     }
 }
 
+fn fit_together(roof: Roof) -> Framing {
+  if roof.spacing < roof.rafter_thickness {
+    fail Impossible.rafters_overlap(F64(roof.rafter_thickness), F64(roof.spacing))
+  }
+
+  plan = Plan { roof, ridge: ridge.find(roof) }
+  plan.check_bearing()
+  Framing {
+    ridge: plan.ridge,
+    board: plan.board(),
+    eave_drop: plan.eave_drop(),
+    faces: Face.all.map(face => plan.face_framing(face)),
+    hips: corners.map(((face, neighbor)) => Hip {
+      face,
+      neighbor,
+      place: plan.place(face, neighbor),
+    }),
+    trims: plan.joint().trims(),
+  }
+}
+
+fn fits_on_level_plates(roof: Roof) -> Bool {
+  _ = fit_together(Roof { ..roof, even_overhang: false }) catch _ { return false }
+  true
+}
+
 // Fails with `Impossible` if the timbers don't fit together.
 pub fn frame(roof: Roof) -> Framing {
   claim if roof.spacing < roof.rafter_thickness { fails }
@@ -281,22 +307,11 @@ pub fn frame(roof: Roof) -> Framing {
       and every trim in result.trims { joint.is_needed(trim) }
   }
 
-  if roof.spacing < roof.rafter_thickness {
-    fail Impossible.rafters_overlap(F64(roof.rafter_thickness), F64(roof.spacing))
-  }
+  fit_together(roof) catch cause {
+    if roof.has_raised_plates() and fits_on_level_plates(roof) {
+      fail Impossible.only_on_raised_plates(cause)
+    }
 
-  plan = Plan { roof, ridge: ridge.find(roof) }
-  plan.check_bearing()
-  Framing {
-    ridge: plan.ridge,
-    board: plan.board(),
-    eave_drop: plan.eave_drop(),
-    faces: Face.all.map(face => plan.face_framing(face)),
-    hips: corners.map(((face, neighbor)) => Hip {
-      face,
-      neighbor,
-      place: plan.place(face, neighbor),
-    }),
-    trims: plan.joint().trims(),
+    fail cause
   }
 }

@@ -104,7 +104,7 @@ test "an even overhang changes nothing if there's no overhang, or only one pitch
 test "a peak outside the walls is refused" {
   expect frame(
     with_even_overhang(plain_roof(120, 72, sides: 4, ends: 12), 24)
-  ) fails Impossible.peak_outside_wall(:east, _)
+  ) fails Impossible.only_on_raised_plates(:peak_outside_wall(:east, _))
 }
 
 // Each of these puts the first common's side exactly on the building's corner.
@@ -117,7 +117,9 @@ test "a common has to be all on its wall" {
     hip_thickness: 1,
   }
 
-  expect frame(roof) fails Impossible.common_misses_wall(:north, :west, _, _)
+  expect frame(roof) fails Impossible.only_on_raised_plates(
+    :common_misses_wall(:north, :west, _, _)
+  )
   expect frame(Roof { ..roof, width: width + 0.000001 }).of(:west).commons.heel > 0.0
 }
 
@@ -125,6 +127,8 @@ test "a common has to be all on its wall" {
 test "a hip has to cross the raised wall before it meets that face's common" {
   house = with_even_overhang(plain_roof(120, 12.5, sides: 9, ends: 12), 12)
   roof = Roof { ..house, hip_thickness: 2.5 }
-  expect frame(roof) fails Impossible.hip_is_too_far_along(:east, :south, _, _)
+  expect frame(roof) fails Impossible.only_on_raised_plates(
+    :hip_is_too_far_along(:east, :south, _, _)
+  )
   expect frame(Roof { ..roof, width: 12.500001 }).hips[0].place.opposite().edge().heel > 0.0
 }

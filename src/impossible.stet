@@ -13,6 +13,7 @@ pub type Impossible =
   | hip_is_too_far_along(face: Face, neighbor: Face, common: F64, needed: F64)
   | jack_misses_hip(face: Face, neighbor: Face)
   | jack_is_crowded(face: Face, neighbor: Face)
+  | only_on_raised_plates(cause: Impossible)  // It could be framed on level ones.
 
 pub fn Impossible.explanation(self) -> Text {
   match self {
@@ -56,5 +57,7 @@ pub fn Impossible.explanation(self) -> Text {
       "The rafters are so close together that the {face.name} face's longest jack would run into "
         + "the {neighbor.name} face's common before it met the hip.\n"
         + "Widen --spacing, or use a thinner --rafter."
+    :only_on_raised_plates(cause) => "{cause.explanation()}\n"
+      + "It could be framed without --even-overhang, with less overhang on the steeper faces."
   }
 }

@@ -381,3 +381,48 @@ test "--even-overhang takes no value, and is only given once" with scenarios {
     }
   })
 }
+
+table RefusedRaised | arguments: Str | reason: Str | advice: Str {
+  outside           | "--width 6ft --pitch 4 --east 12"
+    | `The east face reaches the peak 4" outside its wall, so its rafters have nothing to sit on.`
+    | "Shorten --overhang, or lower the east pitch."
+  over              | "--width 8ft --pitch 3 --east 9"
+    | "The east face reaches the peak right over its wall, so its rafters have nothing to sit on."
+    | "Shorten --overhang, or lower the east pitch."
+  common            | "--width 8ft3in --pitch 4 --east 12"
+    | `The east face reaches the peak so near its wall that the north face's first common is centered 1/2" from their corner. It has to be more than 3/4" away for all of it to cross the north wall.`
+    | "Shorten --overhang, lower the east pitch, or use a thinner --rafter."
+  hip               | "--width 20in --pitch 9 --east 12 --hip 2-1/2"
+    | `The east face is steeper than the south face, which moves their hip along its wall. Its first common is centered 10" from their corner, and has to be more than 10 1/4" away for the hip to cross the wall beside it.`
+    | "Shorten --overhang, lower the east pitch, or use a thinner --hip or --rafter."
+}
+
+test "a refusal names --even-overhang if the roof could be framed without it" with scenarios {
+  with_tool(() => {
+    for roof in RefusedRaised.all {
+      level = "--length 20ft --overhang 24 {roof.arguments}"
+      expect run_command(level).exit_code == 0
+      expect run_command("{level} --even-overhang") == CommandResult {
+        exit_code: 1,
+        stderr: "hiproof: this roof can't be framed.\n{roof.reason}\n{roof.advice}\n"
+          + "It could be framed without --even-overhang, with less overhang on the steeper faces.\n",
+      }
+    }
+  })
+}
+
+test "a refusal doesn't name --even-overhang if leaving it out wouldn't help" with scenarios {
+  with_tool(() => {
+    // On level plates, this roof is only refused for a jack, which is the last thing that's tried.
+    run = run_command(
+      "--length 30ft --width 20ft --pitch 1 --east 24 --overhang 24 --even-overhang"
+    )
+    expect run == CommandResult {
+      exit_code: 1,
+      stderr: "hiproof: this roof can't be framed.\n"
+        + "The east face reaches the peak 1' 6\" outside its wall, so its rafters have nothing to "
+        + "sit on.\n"
+        + "Shorten --overhang, or lower the east pitch.\n",
+    }
+  })
+}
