@@ -2,13 +2,15 @@
 // meet and don't overlap. It uses none of the formulas that produced the list.
 
 import random
-import ./examples { plain_roof }
+import ./examples { plain_roof, with_even_overhang }
 import ./framing { FaceFraming, frame }
 import ./impossible { Impossible }
 import ./measure { Inches }
 import ./ridge_joint
 import ./roof { Face, Pitches, Roof, neighbors }
-import ./sheet { ListedHip, ListedRidge, ListedSide, Sheet, blanks_in, face_named, inches_in }
+import ./sheet {
+  ListedHip, ListedRidge, ListedSeat, ListedSide, Sheet, blanks_in, face_named, inches_in,
+}
 
 const tolerance = 1e-6
 
@@ -127,16 +129,16 @@ fn place_board(roof: Roof, sheet: Sheet) -> Outline {
 
   // Both ends of the ridge are at the peak, where three faces meet.
   span = F64(roof.wall_length(start_wall))
-  apex = peak / slope_of(roof, start_wall)
+  apex = run_to(roof, start_wall, peak)
   expect length >= 0.0 and not [start_wall, first, last].has(end_wall)
-  expect is_close(slope_of(roof, first) * center, peak)
-  expect is_close(slope_of(roof, last) * (span - center), peak)
-  expect is_close(slope_of(roof, end_wall) * (F64(roof.wall_length(first)) - apex - length), peak)
+  expect is_close(height_in(roof, first, center), peak)
+  expect is_close(height_in(roof, last, span - center), peak)
+  expect is_close(height_in(roof, end_wall, F64(roof.wall_length(first)) - apex - length), peak)
 
   // One edge of the board's top is in a side face, and the other isn't above the opposite one.
   half = F64(roof.ridge_thickness) / 2.0
-  over_first_edge = slope_of(roof, first) * (center - half)
-  over_last_edge = slope_of(roof, last) * (span - center - half)
+  over_first_edge = height_in(roof, first, center - half)
+  over_last_edge = height_in(roof, last, span - center - half)
   expect is_close(board.height, min(over_first_edge, over_last_edge))
 
   // Its ends are flush with the outer sides of the first and last commons.
@@ -180,6 +182,12 @@ fn check_backing(roof: Roof, side: ListedSide, neighbor: Face, width: F64) {
   expect is_close(side.backing.angle, side.backing.depth.atan2(side.backing.width))
 }
 
+// Where the list marks a side of a hip, along the wall of `face` and in from it.
+fn mark_of(side: ListedSide, face: Face) -> (F64, F64) {
+  expect side.wall_crossing >= 0.0
+  if side.wall == face { (side.wall_crossing, 0.0) } else { (0.0, side.wall_crossing) }
+}
+
 // `commons` has each face's, in the order of `Face.all`.
 fn place_hip(
   roof: Roof,
@@ -201,11 +209,17 @@ fn place_hip(
   expect [far.top, near.tail, far.tail].all(cut => is_close(cut.miter, near.top.miter))
 
   // Each side's heel mark goes over the mark on its wall.
-  expect is_close(hip.near.wall_crossing * turn.sin(), near_side)
-  expect is_close(hip.far.wall_crossing * turn.cos(), -far_side)
+  margin = margin_of(roof)
+  heels = [(hip.near, near_side), (hip.far, far_side)].map(((side, across)) => {
+    (along, inward) = mark_of(side, corner.face)
+    expect [corner.face, corner.neighbor].has(side.wall)
+    expect is_close((along + margin) * turn.sin() - (inward + margin) * turn.cos(), across)
+    (along + margin) * turn.cos() + (inward + margin) * turn.sin()
+  })
+
   per_length = near.top.miter.cos()
-  near_top = hip.near.wall_crossing * turn.cos() + near.heel * per_length
-  far_top = hip.far.wall_crossing * turn.sin() + far.heel * per_length
+  near_top = heels[0] + near.heel * per_length
+  far_top = heels[1] + far.heel * per_length
   near_tail = near_top - near.length * per_length
   far_tail = far_top - far.length * per_length
   expect near.heel > 0.0 and far.heel > 0.0
@@ -234,7 +248,10 @@ fn place_hip(
     (tip, 0.0),
     (near_tail, near_side),
   ].map(((up, across)) => {
-    corner.point(up * turn.cos() + across * turn.sin(), up * turn.sin() - across * turn.cos())
+    corner.point(
+      up * turn.cos() + across * turn.sin() - margin,
+      up * turn.sin() - across * turn.cos() - margin,
+    )
   })
 
   // Each top cut bears on the common that the list names, or on the board's end that's flush with
@@ -249,7 +266,7 @@ fn place_hip(
   // The tails are square across the timber and equally high, so the edges are level. Each bevel
   // takes its edge down to the roof from the hip line.
   expect is_close(near_tail, far_tail)
-  fall = near_tail * near.top.miter.tan() + eave_drop
+  fall = near_tail * near.top.miter.tan() - depth_of(roof) + eave_drop
   expect is_close(near_side * hip.near.backing.angle.tan(), fall * per_length)
   expect is_close(-far_side * hip.far.backing.angle.tan(), fall * per_length)
   check_backing(roof, hip.near, hip.far.face, near_side)
@@ -268,7 +285,11 @@ fn place_jacks(roof: Roof, framed: FaceFraming, hips: [Outline]) -> List<Outline
       tail = -framed.overhang
       (short, long) = (tail + jack.short * per_length, tail + jack.long * per_length)
       expect is_close(long - short, F64(roof.rafter_thickness) * row.cut.bevel.tan())
-      expect is_close((jack.heel else 0.0) * per_length, max(long, 0.0))
+      if jack.center + F64(roof.rafter_thickness) / 2.0 > 1e-9 {
+        expect is_close((jack.heel else 0.0) * per_length, max(long, 0.0))
+      } else {
+        expect jack.heel is none
+      }
 
       outline = corner.rafter(jack.center, tail, short, long)
       expect hips.any(hip => touches(outline[0], hip) and touches(outline[1], hip))
@@ -309,15 +330,74 @@ fn check_row_is_full(roof: Roof, sheet: Sheet, side: ListedSide, neighbor: Face)
   }
 
   last = row.jacks.last().map(jack => F64(jack.center)) else common
-  hip_at_eave = side.wall_crossing - sheet.eave_drop / slope_of(roof, neighbor)
+  (along, inward) = mark_of(side, side.face)
+  fall_to_eave = height_in(roof, side.face, inward) + sheet.eave_drop
+  hip_at_eave = along - fall_to_eave / slope_of(roof, neighbor)
   expect row.neighbor == neighbor
   expect last - F64(roof.spacing) - F64(roof.rafter_thickness) / 2.0 < hip_at_eave + tolerance
 }
 
-// Each face's commons climb from the wall to where they're said to stand against the board.
+// The height of the plate at a mark, which has to be on the wall.
+fn Corner.plate_at(self, sheet: Sheet, along: F64) -> F64 {
+  wall = F64(@roof.wall_length(@face))
+  expect 0.0 <= along <= wall
+
+  plate = sheet.faces[Int(@face)].plate
+  mark = if @neighbor == neighbors(@face).0 { along } else { wall - along }
+  if plate.start - tolerance < mark < plate.end + tolerance { plate.raise } else { 0.0 }
+}
+
+// Whether the plate at a mark puts a rafter's top in the roof.
+fn Corner.bears_at(self, sheet: Sheet, along: F64) -> Bool {
+  is_close(@plate_at(sheet, along), height_at(@roof, @point(along, 0.0)))
+}
+
+// There's a plate under both edges of each common, and the long edge of each jack that has a heel.
+fn check_rafters_bear(roof: Roof, sheet: Sheet, framed: FaceFraming) {
+  half = F64(roof.rafter_thickness) / 2.0
+  first = Corner { roof, face: framed.face, neighbor: neighbors(framed.face).0 }
+  for center in framed.commons.centers {
+    expect first.bears_at(sheet, center - half) and first.bears_at(sheet, center + half)
+  }
+
+  for row in framed.corners {
+    corner = Corner { ..first, neighbor: row.neighbor }
+    expect row.jacks.all(jack => jack.heel is none or corner.bears_at(sheet, jack.center + half))
+  }
+}
+
+// A hip's seat is level with the steeper face's plate. What the list leaves above that on a side
+// has to bring that side's edge to the roof.
+fn check_seat(roof: Roof, sheet: Sheet, seat: ListedSeat?, side: ListedSide, other: ListedSide) {
+  steeper = if roof.pitch(side.face) > roof.pitch(other.face) { side } else { other }
+  corner = Corner { roof, face: side.face, neighbor: other.face }
+  (along, inward) = mark_of(side, side.face)
+  less = sheet.faces[Int(steeper.face)].plate.raise - height_at(roof, corner.point(along, inward))
+  if seat is some(listed) and listed.side == side.face {
+    expect listed.plate == steeper.face and rounds_to(less, listed.less)
+  } else {
+    expect rounds_to(less, 0.0)
+  }
+
+  // The plate is under each side that crosses this wall, and goes no further if both do.
+  plate = sheet.faces[Int(side.face)].plate
+  marks = [side, other].filter(one => one.wall == side.face).map(one => one.wall_crossing)
+  expect steeper.wall == steeper.face
+  expect marks.all(mark => corner.plate_at(sheet, mark) == plate.raise)
+
+  short_of_corner = if other.face == neighbors(side.face).0 {
+    plate.start
+  } else {
+    F64(roof.wall_length(side.face)) - plate.end
+  }
+
+  expect is_close(short_of_corner, if marks is [a, b] { min(a, b) } else { 0.0 })
+}
+
+// Each face's commons climb from the plate to where they're said to stand against the board.
 fn check_set_lines(sheet: Sheet) {
   for i, framed in sheet.faces {
-    top = framed.commons.heel * framed.commons.miter.sin()
+    top = framed.plate.raise + framed.commons.heel * framed.commons.miter.sin()
     expect rounds_to(top - sheet.ridge.board.height, sheet.above_board[i])
   }
 }
@@ -386,11 +466,14 @@ fn check_trims(
 fn assemble(roof: Roof, sheet: Sheet) {
   expect sheet.faces.map(framed => framed.face) == Face.all and sheet.hips.size == 4
   expect sheet.faces.all(framed => {
-    is_close(framed.overhang * slope_of(roof, framed.face), sheet.eave_drop)
+    is_close(framed.overhang * slope_of(roof, framed.face) - framed.plate.raise, sheet.eave_drop)
   })
 
   expect sheet.faces.map(framed => framed.overhang).max() is some(longest)
     and is_close(longest, F64(roof.overhang))
+  if roof.even_overhang {
+    expect sheet.faces.all(framed => is_close(framed.overhang, F64(roof.overhang)))
+  }
 
   board = place_board(roof, sheet)
   commons = sheet.faces.map(framed => place_commons(roof, framed, board))
@@ -403,10 +486,16 @@ fn assemble(roof: Roof, sheet: Sheet) {
 
   check_set_lines(sheet)
   check_trims(roof, sheet, board, commons, hips, jacks)
-  for framed in sheet.faces { check_bays(roof, framed) }
+  for framed in sheet.faces {
+    check_bays(roof, framed)
+    check_rafters_bear(roof, sheet, framed)
+  }
+
   for hip in sheet.hips {
     check_row_is_full(roof, sheet, hip.near, hip.far.face)
     check_row_is_full(roof, sheet, hip.far, hip.near.face)
+    check_seat(roof, sheet, hip.seat, hip.near, hip.far)
+    check_seat(roof, sheet, hip.seat, hip.far, hip.near)
   }
 }
 
@@ -569,6 +658,7 @@ test "an ordinary roof goes together, and is only refused for very unequal pitch
   }
 
   build_ordinary(roof)
+  _ = try_to_build(Roof { ..roof, even_overhang: true })
 }
 
 test "the roof that's listed in test/one_cut.txt goes together" {
@@ -692,4 +782,37 @@ fn crowded_roof(edit rng: random.Rng) -> Roof {
 test "a crowded roof goes together, or is refused for a reason that's true" (seed: u64) {
   var rng = random.new(seed)
   for _ in 0..5 { _ = try_to_build(crowded_roof(edit rng)) }
+}
+
+// Builds a roof with an even overhang, or returns what prevents that.
+fn try_to_raise(roof: Roof) -> Impossible? {
+  reason = try try_to_build(Roof { ..roof, even_overhang: true })
+  if reason is :only_on_raised_plates(cause) { cause } else { reason }
+}
+
+test "a wild or crowded roof goes together on raised plates, or is rightly refused" (seed: u64) {
+  var rng = random.new(seed)
+  for _ in 0..5 { _ = try_to_raise(wild_roof(edit rng)) }
+  _ = try_to_raise(Roof { ..crowded_roof(edit rng), overhang: draw(edit rng, 0.1, 8.0) })
+}
+
+test "wild roofs on raised plates meet every refusal, and many are built" {
+  var rng = random.new(1)
+  outcomes = List.filled_by(600, _ => try_to_raise(wild_roof(edit rng)))
+  expect outcomes.count(outcome => outcome is none) > 100
+  expect outcomes.any(outcome => outcome is some(:rafters_overlap(_, _)))
+  expect outcomes.any(outcome => outcome is some(:ridge_over_wall(_, _)))
+  expect outcomes.any(outcome => outcome is some(:no_room_for_hip(_, _, _, _)))
+  expect outcomes.any(outcome => outcome is some(:peak_outside_wall(_, _)))
+  expect outcomes.any(outcome => outcome is some(:common_misses_wall(_, _, _, _)))
+  expect outcomes.any(outcome => outcome is some(:hip_is_too_far_along(_, _, _, _)))
+  expect outcomes.any(outcome => outcome is some(:jack_misses_hip(_, _)))
+  expect outcomes.any(outcome => outcome is some(:jack_is_crowded(_, _)))
+}
+
+// At 6", a side of each hip goes exactly through its corner. At 12", so does a jack's long edge.
+test "a roof goes together as its hips and jacks pass the corners" {
+  house = Roof { ..plain_roof(144, 134, sides: 9, ends: 12), hip_thickness: 1.875 }
+  overhang = each(Inches(6), 12) + each(Inches(-0.000001), 0, 0.000001)
+  expect try_to_build(with_even_overhang(house, overhang)) is none
 }

@@ -38,10 +38,12 @@ test "at the limits of every measurement, a roof is listed or explained without 
     rafter_thickness: each(0.0625, 12_000),
     hip_thickness: each(0.0625, 12_000),
     ridge_thickness: 0.0625,
+    even_overhang: each(false, true),
   }
 
   framed = framing.frame(roof) catch reason {
-    expect reason.explanation().lines().size == 2
+    lines = if roof.even_overhang and reason is :only_on_raised_plates(_) { 3 } else { 2 }
+    expect reason.explanation().lines().size == lines
     return
   }
 

@@ -5,7 +5,7 @@
 // Rounded figures would only go together to within an inch or so, which would hide most mistakes.
 // Nothing is built from the figures at the ridge, so the sheet keeps those as they're printed.
 
-import ./framing { CornerJacks, FaceFraming, Framing, Hip, RidgeBoard }
+import ./framing { CornerJacks, FaceFraming, Framing, Hip, Plate, RidgeBoard }
 import ./hip { Backing }
 import ./hip_cuts { Edge, Place }
 import ./measure { Inches }
@@ -16,7 +16,16 @@ import ./roof { Face, Roof, neighbors }
 pub data ListedRidge { start_wall: Face, end_wall: Face, length: F64, peak: F64, board: RidgeBoard }
 
 // One column of a hip's table.
-pub data ListedSide { face: Face, edge: Edge, wall_crossing: F64, backing: Backing }
+pub data ListedSide {
+  face: Face,
+  edge: Edge,
+  wall: Face,
+  wall_crossing: F64,  // from the corner, along `wall`
+  backing: Backing,
+}
+
+// A hip's `It sits on` line, as it's printed.
+pub data ListedSeat { plate: Face, less: F64, side: Face }
 
 pub data ListedHip {
   near: ListedSide,
@@ -24,6 +33,7 @@ pub data ListedHip {
   length: F64,
   shift: F64,              // toward the near side's face
   one_cut_against: Face?,  // none if its top is two cuts
+  seat: ListedSeat?,
 }
 
 pub data Sheet {
@@ -86,6 +96,11 @@ pub fn blanks_in(line: Str, pattern: Str) -> List<Text>? {
   if rest.is_empty() { blanks } else { none }
 }
 
+fn is_raised(roof: Roof) -> Bool {
+  pitches = Face.all.map(face => roof.pitch(face))
+  roof.even_overhang and roof.overhang != 0 and pitches.min() != pitches.max()
+}
+
 type Reader { lines: List<Text>, next: Size = 0 }
 
 fn Reader.line_if(edit self, pattern: Str) -> List<Text>? {
@@ -132,7 +147,9 @@ fn Reader.summary(edit self, roof: Roof, framing: Framing) -> ListedRidge {
     @line("  It starts _ in from the {ends[0]} wall, in line with that face's common.")[0],
     board.start,
   )
-  check_length(@line("  From the rafters' tops at the walls, the peak is _ up,")[0], ridge.peak)
+
+  walls = if is_raised(roof) { "lowest walls" } else { "walls" }
+  check_length(@line("  From the rafters' tops at the {walls}, the peak is _ up,")[0], ridge.peak)
 
   heights = @line("  the ridge board's top is _ up, and the eaves are _ down.")
   check_length(heights[0], board.height)
@@ -168,11 +185,24 @@ fn Reader.jacks(edit self, face: Face, row: CornerJacks) {
   }
 }
 
+fn Reader.plate(edit self, face: Face, plate: Plate) {
+  line = @line_if("  Raise its plate _, between _ and _ from the _ corner.") else {
+    check_length(`0"`, plate.raise)
+    return
+  }
+
+  expect inches_in(line[0]) > 0.0 and other_face_at(line[3], face) == neighbors(face).0
+  check_length(line[0], plate.raise)
+  check_length(line[1], plate.start)
+  check_length(line[2], plate.end)
+}
+
 fn Reader.face(edit self, roof: Roof, framed: FaceFraming) {
-  FaceFraming { face, overhang, plate: _, commons, corners } = framed
+  FaceFraming { face, overhang, plate, commons, corners } = framed
   title = @line("{face.name.upper_ascii()} FACE  _ in 12, overhang _")
   expect Inches.read(title[0]) == roof.pitch(face)
   check_length(title[1], overhang)
+  @plate(face, plate)
 
   noun = if commons.centers.size == 1 { "common" } else { "commons" }
   cut = @line("  {commons.centers.size} {noun}: length _, heel _, miter _, no bevel")
@@ -210,9 +240,16 @@ fn side_of(face: Face, place: Place) -> ListedSide {
   ListedSide {
     face,
     edge: place.edge(),
-    wall_crossing: place.side.wall_crossing(),
+    wall: face,  // unless the table names another
+    wall_crossing: place.side.heel_mark(),
     backing: place.side.backing(),
   }
+}
+
+fn Reader.seat(edit self) -> ListedSeat? {
+  line = try @line_if("  It sits on the _ plate. Leave _ less above the seat on its _ side.")
+  expect inches_in(line[1]) > 0.0
+  ListedSeat { plate: face_named(line[0]), less: inches_in(line[1]), side: face_named(line[2]) }
 }
 
 fn Reader.hip(edit self, roof: Roof, hip: Hip) -> ListedHip {
@@ -227,10 +264,17 @@ fn Reader.hip(edit self, roof: Roof, hip: Hip) -> ListedHip {
     _ = @line("  Its top is two cuts that meet in a point, between two commons.")
   }
 
-  sides = [side_of(hip.face, hip.place), side_of(hip.neighbor, hip.place.opposite())]
+  seat = @seat()
+  var sides = [side_of(hip.face, hip.place), side_of(hip.neighbor, hip.place.opposite())]
   expect @cells() == sides.map(side => "{side.face.name} side")
   @sides("length", sides, (cell, side) => check_length(cell, side.edge.length))
   @sides("heel", sides, (cell, side) => check_length(cell, side.edge.heel))
+  if is_raised(roof) {
+    ["wall crossed", near, far] = @cells() else panic("not the walls that are crossed")
+    sides[0].wall = face_named(near)
+    sides[1].wall = face_named(far)
+  }
+
   @sides(
     "corner to side, along wall",
     sides,
@@ -249,6 +293,7 @@ fn Reader.hip(edit self, roof: Roof, hip: Hip) -> ListedHip {
     length: hip.place.overall_length(),
     shift,
     one_cut_against: one_cut.map(blanks => face_named(blanks[0])),
+    seat,
   }
 }
 

@@ -11,3 +11,12 @@ set -eu
 # No error has built up along a row. The last jack's long edge is 5/32" from the tip, and the hip
 # takes 0.044" of that. At 9 in 12 that leaves 0.14".
 [ "$(grep -c "^ *-999' 11 7/8\" *1/8\" *1/16\" *no seat\$" out)" = 8 ]
+
+# The same on raised plates. The east eave is 1,500 feet from its common too, and the overhang
+# raises that plate by half an inch for each of its 1,000 feet.
+"$PROGRAM" --length 1000ft --width 1000ft --pitch 9 --east 9.5 --overhang 1000ft --even-overhang \
+  --spacing 1/16 --rafter 1/16 --hip 1/16 --ridge 1/16 > out
+
+[ "$(grep -c "FACE .* overhang 1000' 0\"\$" out)" = 4 ]
+[ "$(grep -c '^  287,998 jacks at the .*-east corner: miter 38.4' out)" = 2 ]
+grep -q "^  Raise its plate 41' 8\"," out
