@@ -1,6 +1,8 @@
 // Puts a whole roof together: the ridge, the rafters of each face and the four hips. Lengths are in
 // inches and angles in radians.
 
+part proofs/framing
+
 import ./hip { Side, hair }
 import ./hip_cuts { Place }
 import ./impossible { Impossible }
@@ -99,9 +101,17 @@ fn Plan.board(self) -> RidgeBoard {
 
   // Neither edge of its top is above its face, and one of them is in it.
   spec half = F64(@roof.ridge_thickness) / 2.0
-  spec over_first = @roof.slope(@ridge.sides.0) * (@run(@ridge.sides.0) - half)
-  spec over_second = @roof.slope(@ridge.sides.1) * (@run(@ridge.sides.1) - half)
+  spec over_first = height_in(@roof, @ridge.sides.0, @run(@ridge.sides.0) - half)
+  spec over_second = height_in(@roof, @ridge.sides.1, @run(@ridge.sides.1) - half)
   claim (result.height - min(over_first, over_second)).abs() <= 1e-6
+
+  proof falls_from_the_peak(@roof, @ridge.sides.0, @ridge.peak, half)
+  proof falls_from_the_peak(@roof, @ridge.sides.1, @ridge.peak, half)
+  proof lower_is_further_down(
+    @ridge.peak,
+    (over_first, over_second),
+    (@roof.slope(@ridge.sides.0) * half, @roof.slope(@ridge.sides.1) * half),
+  )
 
   (first, last) = neighbors(@ridge.sides.0)
   start = @run_to_board(first)
@@ -222,12 +232,18 @@ fn Plan.face_framing(self, face: Face) -> FaceFraming {
   }
 }
 
+// A face's height above the lowest walls, at `run` in from its own.
+spec fn height_in(roof: Roof, face: Face, run: F64) -> F64 {
+  roof.raise(face) + F64(roof.pitch(face)) / 12.0 * run
+}
+
 // The hip between two faces, from the measurements as they were given.
 spec fn side_between(roof: Roof, face: Face, neighbor: Face) -> Side {
   Side {
     slope: F64(roof.pitch(face)) / 12.0,
     other: F64(roof.pitch(neighbor)) / 12.0,
     thickness: F64(roof.hip_thickness),
+    step: roof.raise(face) - roof.raise(neighbor),
   }
 }
 

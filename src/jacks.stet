@@ -64,7 +64,7 @@ pub fn Row.jacks(self, common: Position, spacing: Thickness) -> List<Jack> {
 // How far the point (x, y) is from the side of the shifted hip, in plan. It's negative inside it.
 spec fn Row.clearance(self, x: F64, y: F64) -> F64 {
   (slope, other) = (@side.slope, @side.other)
-  from_hip_line = (other * x - slope * y) / (slope * slope + other * other).sqrt()
+  from_hip_line = (other * x - @side.step - slope * y) / (slope * slope + other * other).sqrt()
   from_hip_line - (@side.thickness / 2.0 + @side.shift())
 }
 
@@ -105,4 +105,7 @@ pub spec fn Row.is_full_row(self, jacks: [Jack], common: F64, spacing: F64) -> B
 pub proof fn a_jack_fits(row: Row, center: Position) {
   claim row.touches_hip(center + row.thickness / 2.0, row.jack_at(center).long)
   claim row.touches_hip(center - row.thickness / 2.0, row.jack_at(center).short)
+
+  an_edge_fits(row, center + row.thickness / 2.0)
+  an_edge_fits(row, center - row.thickness / 2.0)
 }
