@@ -149,6 +149,12 @@ fn Plan.place(self, face: Face, neighbor: Face) -> Place {
   }
 }
 
+fn Plan.hip(self, face: Face, neighbor: Face) -> Hip {
+  claim (result.face, result.neighbor) == (face, neighbor), is_for_its_corner(@roof, result)
+
+  Hip { face, neighbor, place: @place(face, neighbor) }
+}
+
 fn Plan.plate(self, face: Face) -> Plate {
   (first, last) = neighbors(face)
   Plate {
@@ -201,6 +207,8 @@ fn Plan.corner_jacks(self, face: Face, neighbor: Face) -> CornerJacks {
     result.neighbor == neighbor and @is_sound_row(face, @overhang(face), result)
   }
 
+  claim if succeeds { is_seated_row(@roof, face, result) }
+
   Place { side, other_stop, .. } = @place(face, neighbor)
   row = jacks.Row { side, thickness: F64(@roof.rafter_thickness), overhang: @overhang(face) }
   laid_out = row.jacks(@first_common(face, neighbor), F64(@roof.spacing))
@@ -222,6 +230,10 @@ fn Plan.face_framing(self, face: Face) -> FaceFraming {
       and every row in result.corners { @is_sound_row(face, result.overhang, row) }
   }
 
+  claim if succeeds { has_level_eave(@roof, @eave_drop(), result) }
+  claim if succeeds { seats_its_jacks(@roof, result) }
+
+  proof reaches_the_eave(self, face)
   (first, last) = neighbors(face)
   FaceFraming {
     face,
@@ -247,6 +259,11 @@ spec fn side_between(roof: Roof, face: Face, neighbor: Face) -> Side {
   }
 }
 
+spec fn is_for_its_corner(roof: Roof, hip: Hip) -> Bool {
+  opaque
+  identical(hip.place.side, side_between(roof, hip.face, hip.neighbor))
+}
+
 // Whether `row` is a full row of the roof's rafters against its corner's hip, and none of them
 // reaches the common on the other face.
 spec fn Plan.is_sound_row(self, face: Face, overhang: F64, row: CornerJacks) -> Bool {
@@ -265,6 +282,35 @@ spec fn Plan.is_sound_row(self, face: Face, overhang: F64, row: CornerJacks) -> 
     }
 }
 
+// Whether a face falls from its plate to an eave that's `eave_drop` below the lowest walls, and has
+// the overhang that was typed if that's to be even.
+spec fn has_level_eave(roof: Roof, eave_drop: F64, framed: FaceFraming) -> Bool {
+  opaque
+  framed.plate.raise == roof.raise(framed.face)
+    and (height_in(roof, framed.face, -framed.overhang) + eave_drop).abs() <= 1e-6
+    and (not roof.even_overhang or (framed.overhang - F64(roof.overhang)).abs() <= 1e-9)
+}
+
+spec fn is_seated_row(roof: Roof, face: Face, row: CornerJacks) -> Bool {
+  start = side_between(roof, face, row.neighbor).plate_start()
+  every jack in row.jacks {
+    jack.heel is none or 0.0 <= start <= jack.center + F64(roof.rafter_thickness) / 2.0
+  }
+}
+
+// Whether each end of a face's plate goes at least as near its corner as the jacks' heels there do.
+spec fn seats_its_jacks(roof: Roof, framed: FaceFraming) -> Bool {
+  opaque
+  FaceFraming { face, plate, .. } = framed
+  (first, last) = neighbors(face)
+  identical(plate.start, side_between(roof, face, first).plate_start())
+    and identical(
+      plate.end,
+      F64(roof.wall_length(face)) - side_between(roof, face, last).plate_start(),
+    )
+    and every row in framed.corners { is_seated_row(roof, face, row) }
+}
+
 fn fit_together(roof: Roof) -> Framing {
   if roof.spacing < roof.rafter_thickness {
     fail Impossible.rafters_overlap(F64(roof.rafter_thickness), F64(roof.spacing))
@@ -277,11 +323,7 @@ fn fit_together(roof: Roof) -> Framing {
     board: plan.board(),
     eave_drop: plan.eave_drop(),
     faces: Face.all.map(face => plan.face_framing(face)),
-    hips: corners.map(((face, neighbor)) => Hip {
-      face,
-      neighbor,
-      place: plan.place(face, neighbor),
-    }),
+    hips: corners.map(((face, neighbor)) => plan.hip(face, neighbor)),
     trims: plan.joint().trims(),
   }
 }
@@ -299,9 +341,7 @@ pub fn frame(roof: Roof) -> Framing {
   claim if succeeds {
     result.hips.map(hip => (hip.face, hip.neighbor))
         == [(:north, :east), (:south, :east), (:south, :west), (:north, :west)]
-      and every hip in result.hips {
-        identical(hip.place.side, side_between(roof, hip.face, hip.neighbor))
-      }
+      and every hip in result.hips { is_for_its_corner(roof, hip) }
   }
 
   // Every face has a sound row of jacks at each of its ends.
@@ -316,6 +356,15 @@ pub fn frame(roof: Roof) -> Framing {
       }
   }
 
+  // The eaves are level all round, and no jack has a heel beyond the end of its plate.
+  claim if succeeds {
+    every framed in result.faces { has_level_eave(roof, result.eave_drop, framed) }
+  }
+
+  claim if succeeds {
+    every framed in result.faces { seats_its_jacks(roof, framed) }
+  }
+
   // What stands above a face at the ridge is listed with its trim, and nothing else is.
   claim if succeeds {
     joint = Joint { roof, ridge: result.ridge }
@@ -323,6 +372,7 @@ pub fn frame(roof: Roof) -> Framing {
       and every trim in result.trims { joint.is_needed(trim) }
   }
 
+  proof sides_are_in_range(roof)
   fit_together(roof) catch cause {
     if roof.has_raised_plates() and fits_on_level_plates(roof) {
       fail Impossible.only_on_raised_plates(cause)

@@ -143,3 +143,39 @@ pub proof fn bevels_meet(side: Side) {
   claim (side.shift() + far.shift()).abs() <= 1e-9
   claim (side.backing().width + far.backing().width - side.thickness).abs() <= 1e-9
 }
+
+// Whichever wall a side crosses, that wall's plate reaches its heel.
+pub proof fn heel_is_over_a_plate(side: Side) {
+  spec crossed = if side.misses_own_wall() { side.opposite() } else { side }
+
+  claim 0.0 <= crossed.plate_start() <= side.heel_mark()
+
+  // The side of the higher plate always sits on it, as high above the seat as a rafter is.
+  claim if side.step >= 0.0 { not side.misses_own_wall() and side.less_above_seat() == 0.0 }
+
+  plate_reaches_the_hip(side)
+  plate_reaches_the_hip(side.opposite())
+}
+
+// A plate starts inside the corner, and leaves no gap between itself and the hip.
+pub proof fn plate_reaches_the_hip(side: Side) {
+  claim 0.0 <= side.plate_start() <= max(side.wall_crossing(), 0.0)
+
+  spec far = side.opposite()
+  spec near_part = side.thickness * side.other / side.diagonal()
+  spec far_part = far.thickness * far.other / far.diagonal()
+  prove 0.007 <= side.diagonal() <= 29.0, 0.007 <= far.diagonal() <= 29.0
+  prove 1e-5 <= near_part <= 1e5, 1e-5 <= far_part <= 1e5
+  far_side_crosses_first(side, near_part, far_part)
+}
+
+// The last step of that, with each side's distance from the hip line, along its wall, as a number.
+proof fn far_side_crosses_first(side: Side, near_part: F64, far_part: F64) {
+  spec beyond = -side.step / side.slope + far_part
+
+  require 1e-5 <= near_part <= 1e5, 1e-5 <= far_part <= 1e5
+
+  claim if beyond < 0.0 {
+    0.0 <= (0.0 - beyond) * side.slope / side.other <= side.step / side.other + near_part
+  }
+}

@@ -43,11 +43,13 @@ fn Row.jack_at(self, center: Position) -> Jack {
 pub fn Row.jacks(self, common: Position, spacing: Thickness) -> List<Jack> {
   claim every i, jack in result { identical(jack, @jack_at(common - F64(i + 1) * spacing)) }
   claim @is_full_row(result, common, spacing)
+  claim every jack in result { @is_seated(jack) }
 
   var jacks = List<Jack>()
   loop {
     invariant every i, jack in jacks { identical(jack, @jack_at(common - F64(i + 1) * spacing)) }
     invariant every jack in jacks { @fits(jack) }
+    invariant every jack in jacks { @is_seated(jack) }
     invariant are_spaced(jacks, common, spacing)
     invariant jacks.size <= 1_000_000
     invariant last_center(jacks, common) == common - F64(jacks.size) * spacing
@@ -55,6 +57,7 @@ pub fn Row.jacks(self, common: Position, spacing: Thickness) -> List<Jack> {
     jack = @jack_at(common - F64(jacks.size + 1) * spacing)
     proof one_bay_on(common, spacing, jacks.size)
     proof a_jack_fits(self, jack.center)
+    proof a_heel_has_a_plate(self, jack.center)
     proof no_room_without_wood(self, jack.center, last_center(jacks, common) - spacing)
     if jack.short <= 0.0 { return jacks }
     jacks.push(jack)
@@ -80,6 +83,11 @@ spec fn Row.fits(self, jack: Jack) -> Bool {
   jack.short > 0.0
     and @touches_hip(jack.center + @thickness / 2.0, jack.long)
     and @touches_hip(jack.center - @thickness / 2.0, jack.short)
+}
+
+// Whether the plate reaches far enough toward the corner for a jack's heel, if it has one.
+pub spec fn Row.is_seated(self, jack: Jack) -> Bool {
+  jack.heel is none or 0.0 <= @side.plate_start() <= jack.center + @thickness / 2.0
 }
 
 spec fn last_center(jacks: [Jack], common: F64) -> F64 {

@@ -60,5 +60,10 @@ pub fn Roof.level_margin(self) -> Distance {
 
 // How much higher a face's plate is than the lowest.
 pub fn Roof.raise(self, face: Face) -> F64 {
+  // No plate is lowered, and the shallowest faces' stay where they are.
+  claim 0.0 <= result <= 240_001.0
+  claim if every other: Face { @slope(face) <= @slope(other) } { result == 0.0 }
+  claim if not @even_overhang { result == 0.0 }
+
   F64(@level_margin()) * (@slope(face) - @least_slope())
 }

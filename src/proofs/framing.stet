@@ -21,3 +21,33 @@ proof fn lower_is_further_down(peak: F64, heights: (F64, F64), drops: (F64, F64)
 
   claim (peak - max(drops.0, drops.1) - min(heights.0, heights.1)).abs() <= 1e-6
 }
+
+proof fn reaches_the_eave(plan: Plan, face: Face) {
+  spec roof = plan.roof
+
+  claim 0.0 <= roof.raise(face) <= 240_001.0
+  claim (height_in(roof, face, -plan.overhang(face)) + plan.eave_drop()).abs() <= 1e-6
+  claim if roof.even_overhang { (plan.overhang(face) - F64(roof.overhang)).abs() <= 1e-9 }
+
+  eave_is_as_low(F64(roof.overhang), roof.slope(face), roof.least_slope())
+}
+
+// The same in plain numbers, first on a raised plate and then on a level one.
+proof fn eave_is_as_low(typed: F64, slope: hip.Slope, least: hip.Slope) {
+  spec drop = typed * least
+
+  require 0.0 <= typed <= 12_001.0
+
+  claim (typed * (slope - least) + slope * -typed + drop).abs() <= 1e-6
+  claim (0.0 * (slope - least) + slope * -(drop / slope) + drop).abs() <= 1e-6
+  claim if typed == 0.0 or slope == least { (drop / slope - typed).abs() <= 1e-9 }
+}
+
+// Any roof's measurements make a `Side`.
+proof fn sides_are_in_range(roof: Roof) {
+  claim 0.06 <= F64(roof.hip_thickness) <= 12_000.0
+  claim every face: Face { 0.005 <= F64(roof.pitch(face)) / 12.0 <= 20.0 }
+  claim every face: Face, neighbor: Face {
+    -240_001.0 <= roof.raise(face) - roof.raise(neighbor) <= 240_001.0
+  }
+}

@@ -1,4 +1,4 @@
-// The lemmas that show a row of jacks to be full.
+// The lemmas that show a row of jacks to be full, and its heels to be over the plate.
 
 part of jacks
 
@@ -118,4 +118,13 @@ proof fn an_edge_fits(row: Row, x: F64) {
   prove (row.side.slope * run - row.side.slope * y).abs() <= 1e-7
   gap_moves_little(row.side, (x, run), (x, y), row.side_offset())
   gap_gives_clearance(row, x, y)
+}
+
+proof fn a_heel_has_a_plate(row: Row, center: Position) {
+  claim row.is_seated(row.jack_at(center))
+
+  spec long_edge = center + row.thickness / 2.0
+  hip.plate_reaches_the_hip(row.side)
+  prove row.side.wall_crossing().abs() <= 1e8
+  prove if row.side.run_at(long_edge) > 0.0 { long_edge >= row.side.wall_crossing() }
 }
