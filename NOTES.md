@@ -49,5 +49,5 @@ Rules 1 to 8 hold with `--even-overhang` too.
 - A jack has a heel only if its long edge crosses its own face's wall. One whose long edge passes beyond the building's corner, or exactly through it, says `no seat` however long it is.
 - Each side of a hip has its `heel` and `corner to side, along wall` measured to the wall that it really crosses, which the row `wall crossed` names on all four hips. A side that goes exactly through the corner may name either.
 - A hip has one level seat, on the steeper face's plate. A line above its table names that plate, and says how much less to leave above the seat at the shallower side's heel. The whole line is left out if that rounds to nothing.
-- A roof is also refused if a face reaches the peak at or outside its wall, or if any common or either side of a hip doesn't cross a wall before its top cut. No explanation has a negative distance.
+- A roof is also refused if a face reaches the peak at or outside its wall, or if any common or either side of a hip doesn't cross a wall before its top cut. A common has to cross with its whole thickness, and a top cut that's exactly over the wall's outside doesn't count. No explanation has a negative distance.
 - A refusal ends with a line that names `--even-overhang` just when the same roof could be framed without it.

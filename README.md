@@ -28,11 +28,23 @@ Build it with `stet build`, which writes tmp/main. Then:
 | `--north`, `--east`, `--south`, `--west` | One face's pitch | `--pitch` |
 | `--spacing` | The rafters, from center to center | 16 |
 | `--overhang` | Measured level to the tail cut, on the shallowest face. Steeper faces get less, so that the eaves are level | 0 |
+| `--even-overhang` | Every face gets that overhang, and the steeper faces' plates are raised to suit. It takes no value | off |
 | `--rafter`, `--hip`, `--ridge` | The actual thickness of each timber | 1-1/2 |
 
 Write a length like `24ft`, `24ft6-1/2in`, `"24' 6 1/2\""`, `1-1/2` or `19.2`. A bare number is inches, but `--length` and `--width` need a unit. Lengths go from 1/16" (0 for an overhang) to 1,000 feet, and pitches from 1/16 to 240.
 
 It exits with 1 for a roof that can't be framed, and says why and what to change. It exits with 2 for a bad option, and with 3 if the list couldn't be written.
+
+### One overhang all round
+With `--even-overhang`, the hip lines start at the eaves' corners, so a hip between unequal pitches misses the building's corner. The list says how far to raise each steeper face's plate and between which marks, which wall each side of a hip crosses, and how much less to leave above the hip's seat on its shallower side. [test/raised.txt](test/raised.txt) is the roof above with that option:
+
+    EAST FACE  12 in 12, overhang 1' 6"
+      Raise its plate 9", between 1' 0 5/8" and 9' 9 3/16" from the south-east corner.
+
+    NORTH-EAST HIP  3" thick, 7' 5 3/4" from point to point
+      It sits on the east plate. Leave 2 3/8" less above the seat on its north side.
+
+Check that this leaves enough wood, since the program doesn't know the timbers' depth. A long overhang can keep a common or a hip from reaching its wall. That roof is refused, and the explanation says if it could be framed without the option.
 
 ## What's proved
 The numbers are those of the rules in NOTES.md.
@@ -47,6 +59,8 @@ The numbers are those of the rules in NOTES.md.
 | 6 | A roof that's framed gets its own list and no other, or exit code 3 if that can't be written. A roof that's refused gets its explanation and exit code 1, and no list. Rafters that are thicker than their spacing are refused. | Which other roofs are refused, and what the explanation says, are only tested. |
 | 7 | If a corner of the ridge board's top, or of a common's top cut, is more than 1/32" above any face, there's a trim for that timber and face. Each trim is the height of the worst such corner. Both hold to a millionth of an inch, before rounding. | The corners are measured from the ridge that was found. That its first and last commons cover its ends, equally far in, is checked on every roof. That the list's lengths and marks put the timbers at those corners is only tested. So is that hips, jacks and the commons further along never stand above the roof. |
 | 8 | Each trim's timber has a corner that's more than 0.03" above the plane of the face that's named. | As for rule 7. That the corner is over the face itself, and not just its plane, is only tested. |
+| 9 | With `--even-overhang`, every face's overhang is the one that was typed, to a billionth of an inch. With or without it, every face falls from its plate to the same height at its eave, to a millionth. No plate is lowered, and only a steeper face's is raised, and only with the option. | That the commons' and hips' lengths bring their tails to those eaves is only tested. |
+| 10 | A jack with a heel has its long edge no nearer its corner than the end of its face's plate. For any hip, each side's mark is no nearer the corner than the end of the plate on the wall that it's said to cross. The side on the higher plate crosses its own wall. | It's only tested that a plate is under the commons, that it reaches a heel from its far end too, and that a hip's marks are where its sides cross the walls. So are the heels' lengths, and how much less to leave above a hip's seat. |
 
 The ridge board's height is proved too, given the peak: one edge of its top is in a side face, and the other isn't above the opposite one.
 
@@ -55,8 +69,8 @@ Two jobs are only tested, for all of these. One is matching each option to its f
 The proofs cover the runs that finish. Freedom from crashes is tested at the limits of the measurements, and isn't proved. The ranges of numbers are checked at run time.
 
 ## What's only tested
-The last column above, and the lengths and cuts of hips, commons and the ridge board. So are the `Set` lines, and the order of the `Trim` lines. Besides examples that were worked by hand, and two whole lists in test/, these run on generated roofs, from ordinary ones to the limits of the pitches:
+The last column above, and the lengths and cuts of hips, commons and the ridge board. So are the `Set` lines, and the order of the `Trim` lines. Besides examples that were worked by hand, and three whole lists in test/, these run on generated roofs, with and without `--even-overhang`, from ordinary ones to the limits of the pitches:
 - src/sheet.tests reads the printed list back. Every line has to be there, and every figure has to be the nearest to the unrounded one.
-- src/assembly.tests builds the roof from that list's words and those unrounded figures. It checks that the timbers meet, lie in the roof's faces and don't overlap, and that no rafter is left out. It measures every timber's corners against all four faces, and compares those heights with the printed `Set` and `Trim` lines. If the roof is refused, it checks that the reason is true, both unrounded and as it's worded.
+- src/assembly.tests builds the roof from that list's words and those unrounded figures. It checks that the timbers meet, lie in the roof's faces and don't overlap, that no rafter is left out, and that there's a plate of the right height under every heel. It measures every timber's corners against all four faces, and compares those heights with the printed `Set` and `Trim` lines. If the roof is refused, it checks that the reason is true, both unrounded and as it's worded.
 
 Nothing has been compared with another calculator or a real roof, apart from a few figures from a framing square.
