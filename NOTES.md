@@ -1,8 +1,8 @@
 # Notes
 
 ## Open questions about the spec
-- **Should a hip be refused if its seat leaves too little wood?** With `--even-overhang`, a 3 1/2" hip between pitches of 4 and 12 is told to leave 3 5/16" less above the seat on one side. That may be nearly all that a rafter has there, and with any more the raised plate's end would come up through the shallower face. The timbers' depth isn't asked for, so the figure is given and the carpenter judges it.
-- **Should the key's `heel` entry change on raised plates?** It still says to leave the same height on a hip's beveled edges, and to clip the corner of the plates, as the ticket's lists do. A hip's own `It sits on` line overrides it.
+- **May `--equal-bays` make a bay wider than `--spacing`?** The ticket asks for the width that's nearest the spacing, which for an 8' 4" ridge on 16" centers is 6 bays of 16 11/16". That breaks rule 4, which the ticket doesn't lift, so the list has 7 bays of 14 5/16". For the same reason a 20" ridge gets two bays of 10", and not a single one.
+- **What should `--equal-bays` do if no equal bays keep rule 4?** With a spacing under twice the rafters' thickness, one count can be too wide while the next makes the commons overlap. The list is then as it is without the option, and doesn't say that the bays are equal.
 
 ## Rules that must always hold
 1. A hip's two beveled edges stand at the same height, and its bevels lie flush with both faces.
@@ -15,14 +15,16 @@
 8. I'm never told to trim a timber that doesn't stand above the face that's named.
 9. With `--even-overhang`, every face has the overhang that I typed, and the eaves are level all round.
 10. Wherever the list gives a heel, there's a plate under it, at the height that puts that timber's top in its face.
+11. When the list says that the bays are equal, they are, before rounding, and it counts them rightly.
+12. `--equal-bays` moves no timber but the commons between the ridge's first and last.
 
-Rules 1 to 8 hold with `--even-overhang` too.
+Rules 1 to 8 hold with `--even-overhang` too, and all of them hold with `--equal-bays`.
 
 ## Other rules
 - Without `--even-overhang`, the walls are all one height and each hip crosses its corner, so a steeper face gets a shorter overhang.
 - The ridge runs between whichever two opposite faces meet lower, even if that's across the building's shorter way. If all four meet at a point, the ridge board is a block as long as a rafter is thick.
 - The ridge board is centered under the peak and isn't backed. It's set low enough to clear the steeper of its two side faces, and ends flush with the outer sides of the first and last commons.
-- Commons are spaced from the ridge's west or south end, and the short bay comes last. One that would overlap the last common stands against it. If there's no room even for that, it's left out, which is the one exception to rule 4 and takes a spacing under twice the rafters' thickness.
+- Unless `--equal-bays` spreads them, commons are spaced from the ridge's west or south end, and the short bay comes last. One that would overlap the last common stands against it. If there's no room even for that, it's left out, which is the one exception to rule 4 and takes a spacing under twice the rafters' thickness.
 - A ridge that's shorter than a rafter is thick has one common on each side, in its middle.
 - Each end face has one common, in line with the ridge. Jacks are spaced from the nearest common toward the corner, so those on the two sides of an unequal hip don't pair up.
 - Jacks carry on into the overhang for as long as their short point is above the eave, however small they get, since leaving a scrap out would widen a bay. One whose long point doesn't reach the wall is marked "no seat".
@@ -43,11 +45,18 @@ Rules 1 to 8 hold with `--even-overhang` too.
 ### With `--even-overhang`
 - The option takes no value. It changes nothing if there's no overhang, or all four pitches are equal. The rest of these lines are about the other roofs.
 - The shallowest faces' plates stay where they are, and the others are raised so that every rafter keeps the same height above its seat.
-- Hip lines start at the eaves' corners, so the ridge may turn the other way. The key's `hip line` says `from the eaves' corner`.
+- Hip lines start at the eaves' corners, so the ridge may turn the other way. The key's `hip line` says `from the eaves' corner`, and its `heel` entry ends with `A hip's "It sits on" line overrides that height.`
 - Marks along a wall start at the building's corner. Heights start at the lowest walls, and the summary says `at the lowest walls`.
 - A raised face has a `Raise its plate` line under its heading, unless the raise rounds to nothing. It's marked from the same corner as the commons. At each end the raised part runs to the corner, unless both sides of that hip cross this wall, and then it stops at the side that's nearer the corner. All crossings are at the wall's outside.
 - A jack has a heel only if its long edge crosses its own face's wall. One whose long edge passes beyond the building's corner, or exactly through it, says `no seat` however long it is.
 - Each side of a hip has its `heel` and `corner to side, along wall` measured to the wall that it really crosses, which the row `wall crossed` names on all four hips. A side that goes exactly through the corner may name either.
-- A hip has one level seat, on the steeper face's plate. A line above its table names that plate, and says how much less to leave above the seat at the shallower side's heel. The whole line is left out if that rounds to nothing.
+- A hip has one level seat, on the steeper face's plate. A line above its table names that plate, and says how much less to leave above the seat at the shallower side's heel. The whole line is left out if that rounds to nothing. A hip is listed however little wood that leaves, and the carpenter judges it from the figure.
 - A roof is also refused if a face reaches the peak at or outside its wall, or if any common or either side of a hip doesn't cross a wall before its top cut. A common has to cross with its whole thickness, and a top cut that's exactly over the wall's outside doesn't count. No explanation has a negative distance.
 - A refusal ends with a line that names `--even-overhang` just when the same roof could be framed without it.
+
+### With `--equal-bays`
+- The option takes no value, and works with or without `--even-overhang`. It never changes whether a roof is refused, or why.
+- The ridge's first and last commons stay where they are, and those between are spread so that the bays are equal, center to center, on both side faces. Jacks stay on the spacing.
+- The bays are as near to the spacing as they can be without being wider. So there are as few as rule 4 allows.
+- The summary has a line such as `Its commons make 9 equal bays of 1' 3 7/16".` under `The ridge runs`, even if the bays are exactly the spacing. Each mark is rounded by itself, so the marks may not be exactly that printed width apart.
+- The list is as it is without the option, and has no such line, if the ridge is no longer than the spacing or if the spread commons would overlap. They may touch.
