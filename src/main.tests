@@ -263,6 +263,14 @@ test "the whole list, for an even overhang on plates at three heights" with scen
   })
 }
 
+test "the key defers to a hip's seat line on raised plates, even if no hip has one" with scenarios {
+  with_tool(() => {
+    list = list_for("--length 12ft --width 8ft --pitch 8 --east 8.02 --overhang 6 --even-overhang")
+    expect list.contains("from the eaves' corner") and not list.contains("  It sits on")
+    expect list.contains(`A hip's "It sits on" line overrides that height.`)
+  })
+}
+
 // What a list says of the ridge's direction, the plates and the north-east hip's seat.
 fn about_plates(arguments: Str) -> Text {
   topics = ["ridge runs", "FACE", "plate", "  heel  ", "wall crossed", "corner to side"]

@@ -12,13 +12,19 @@ const marks_per_line = 6
 
 fn key(roof: Roof) -> Text {
   outline = if roof.has_raised_plates() { "eaves'" } else { "building's" }
+  seat_note = if roof.has_raised_plates() {
+    "\n            A hip's \"It sits on\" line overrides that height."
+  } else {
+    ""
+  }
+
   """
     HOW TO READ THIS
       length    Along the top edge, from the tail cut to the top cut. Allow stock for their slant.
       long      A jack's long point is on the side away from the corner.
       heel      From the top cut (a jack's long point) to the outside of the wall. Leave the same
                 plumb height above the seat there on every rafter, and on a hip's beveled edges.
-                Clip the corner of the plates to clear the hip's heel.
+                Clip the corner of the plates to clear the hip's heel.{seat_note}
       center    From the building's corner, along the wall. A minus is out in the overhang.
       miter     With the timber on its wide side, swing the saw this far off square.
       bevel     Tilt the blade this far. If it won't go, mark both sides and cut by hand.

@@ -159,6 +159,7 @@ HOW TO READ THIS
   heel      From the top cut (a jack's long point) to the outside of the wall. Leave the same
             plumb height above the seat there on every rafter, and on a hip's beveled edges.
             Clip the corner of the plates to clear the hip's heel.
+            A hip's "It sits on" line overrides that height.
   center    From the building's corner, along the wall. A minus is out in the overhang.
   miter     With the timber on its wide side, swing the saw this far off square.
   bevel     Tilt the blade this far. If it won't go, mark both sides and cut by hand.
