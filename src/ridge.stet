@@ -12,6 +12,7 @@ pub data Ridge {
   peak: F64,            // how much higher the faces meet than they are at the lowest walls
   length: F64,          // between the points where the hip lines meet, which is 0 for a pyramid
   commons: List<F64>,   // their centers, from the first of those points
+  equal_bay: F64?,      // from center to center, if they've been spread evenly
 }
 
 pub fn Ridge.is_side(self, face: Face) -> Bool { face == @sides.0 or face == @sides.1 }
@@ -83,6 +84,20 @@ spec fn has_sound_bays(centers: [i128], spacing: i128, thickness: i128) -> Bool 
   }
 }
 
+// How many equal bays come nearest to the spacing without being wider. It's none if that's a single
+// bay, or if their commons would overlap.
+fn equal_bay_count(length: i128, spacing: i128, thickness: i128) -> Int? {
+  require length >= 0, 0 < thickness <= spacing
+
+  count = (length + spacing - 1) / spacing
+  if count < 2 or count * thickness > length { none } else { Int(count) }
+}
+
+// Each center comes from its own place in the row, and the last is exactly at the ridge's end.
+fn spread_centers(length: F64, bays: Int) -> List<F64> {
+  List.filled_by(bays, i => F64(i) * (length / F64(bays))) + [length]
+}
+
 // The ridge runs between whichever pair of opposite faces meets lower, so any four pitches have
 // one.
 pub fn find(roof: Roof) -> Ridge {
@@ -91,14 +106,21 @@ pub fn find(roof: Roof) -> Ridge {
   runs_east_west = length_between(roof, (:north, :south)).parts >= 0
   sides: (Face, Face) = if runs_east_west { (:north, :south) } else { (:east, :west) }
   Fraction { parts, scale } = length_between(roof, sides)
-  centers = common_centers(parts, roof.spacing.units * scale, roof.rafter_thickness.units * scale)
+  (spacing, thickness) = (roof.spacing.units * scale, roof.rafter_thickness.units * scale)
+  bays = if roof.equal_bays { equal_bay_count(parts, spacing, thickness) } else { none }
   parts_per_inch = F64(scale) * 1e6
+  length = F64(parts) / parts_per_inch
   span = F64(base(roof, neighbors(sides.0).0))
   base_drop = F64(roof.level_margin()) * roof.least_slope()
   Ridge {
     sides,
     peak: span / (1.0 / roof.slope(sides.0) + 1.0 / roof.slope(sides.1)) - base_drop,
-    length: F64(parts) / parts_per_inch,
-    commons: centers.map(center => F64(center) / parts_per_inch),
+    length,
+    commons: if bays is some(count) {
+      spread_centers(length, count)
+    } else {
+      common_centers(parts, spacing, thickness).map(center => F64(center) / parts_per_inch)
+    },
+    equal_bay: bays.map(count => length / F64(count)),
   }
 }

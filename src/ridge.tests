@@ -67,3 +67,34 @@ test "the longest even overhang doesn't overflow" {
   largest = with_even_overhang(plain_roof(12_000, 12_000, sides: 240, ends: 239.999999), 12_000)
   expect find(largest).commons.size == 1
 }
+
+test "equal bays are the fewest that are no wider than the spacing" {
+  expect equal_bay_count(96, spacing: 32, thickness: 3) == 3
+  expect equal_bay_count(each(97, 112, 127, 128), spacing: 32, thickness: 3) == 4
+  expect equal_bay_count(33, spacing: 32, thickness: 3) == 2
+}
+
+test "a single bay isn't spread" {
+  expect equal_bay_count(each(0, 2, 3, 32), spacing: 32, thickness: 3) is none
+}
+
+test "spread commons may touch, but not overlap" {
+  expect equal_bay_count(9, spacing: 4, thickness: 3) == 3
+  expect equal_bay_count(17, spacing: 8, thickness: 6) is none
+}
+
+test "equal bays go from the ridge's first common to its last" {
+  ridge = find(Roof { ..plain_roof(300, 240, sides: 6, ends: 6), equal_bays: true })
+  expect (ridge.commons, ridge.equal_bay) == ([0.0, 15.0, 30.0, 45.0, 60.0], 15.0)
+}
+
+test "a whole number of equal bays is recognized exactly" {
+  roof = Roof { ..plain_roof(240 + 96, 336, sides: 5, ends: 7), equal_bays: true }
+  expect find(roof).commons.size == 7
+  expect find(Roof { ..roof, length: 336.000001 }).commons.size == 8
+}
+
+test "the longest ridge is spread without overflow" {
+  longest = with_even_overhang(plain_roof(12_000, 0.0625, sides: 239.999999, ends: 240), 12_000)
+  expect find(Roof { ..longest, spacing: 11_000, equal_bays: true }).commons.size == 3
+}

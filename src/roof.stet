@@ -23,6 +23,7 @@ pub data Roof {
   hip_thickness: Dimension,
   ridge_thickness: Dimension,
   even_overhang: Bool = false,  // whether the steeper faces have that overhang too
+  equal_bays: Bool = false,     // whether the commons are spread evenly along the ridge
 }
 
 pub fn Roof.pitch(self, face: Face) -> Pitch {
