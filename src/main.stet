@@ -21,6 +21,7 @@ data Options {
   spacing: Text = "16",    // of the rafters, center to center
   overhang: Text = "0",    // measured level, on the shallowest face
   even_overhang: Bool,     // give every face that overhang, and raise the steeper ones' plates
+  equal_bays: Bool,        // spread the ridge's commons evenly, at no more than --spacing
   rafter: Text = "1-1/2",  // the thickness of the commons and jacks
   hip: Text = "1-1/2",     // the thickness of the hips
   ridge: Text = "1-1/2",   // the thickness of the ridge board
@@ -37,6 +38,7 @@ Options is cli.Cli {
   spacing as "--spacing LENGTH",
   overhang as "--overhang LENGTH",
   even_overhang as "--even-overhang",
+  equal_bays as "--equal-bays",
   rafter as "--rafter LENGTH",
   hip as "--hip LENGTH",
   ridge as "--ridge LENGTH"
@@ -61,6 +63,7 @@ spec fn is_as_typed(roof: Roof, options: Options) -> Bool {
     and is_pitch_as_typed(roof.pitches.west, options.west, options.pitch)
     and measure.is_length(options.overhang.bytes, roof.overhang.units)
     and roof.even_overhang == options.even_overhang
+    and roof.equal_bays == options.equal_bays
     and measure.is_length(options.spacing.bytes, roof.spacing.units)
     and measure.is_length(options.rafter.bytes, roof.rafter_thickness.units)
     and measure.is_length(options.hip.bytes, roof.hip_thickness.units)
@@ -95,6 +98,7 @@ fn read_roof(options: Options) -> Roof {
     hip_thickness: option("hip", options.hip, measure.dimension),
     ridge_thickness: option("ridge", options.ridge, measure.dimension),
     even_overhang: options.even_overhang,
+    equal_bays: options.equal_bays,
   }
 }
 
@@ -143,6 +147,10 @@ fn main() -> u8 {
   // `reject_repeats` only covers the options that take a value.
   if Env.args().count(word => word == "--even-overhang") > 1 {
     return cli.report(cli.invalid("hiproof", "--even-overhang was given twice"))
+  }
+
+  if Env.args().count(word => word == "--equal-bays") > 1 {
+    return cli.report(cli.invalid("hiproof", "--equal-bays was given twice"))
   }
 
   roof = read_roof(options) catch e {

@@ -434,3 +434,78 @@ test "a refusal doesn't name --even-overhang if leaving it out wouldn't help" wi
     }
   })
 }
+
+// What a list says between the ridge's direction and its board, and the first side face's marks.
+fn about_bays(arguments: Str) -> Text {
+  list = list_for(arguments)
+  (_, some(summary)) = list.cut_text(" between the hip lines.\n") else panic("it has no ridge")
+  (_, some(commons)) = list.cut_text(" commons: ") else panic("it has single commons")
+  marks = commons.cut_text(" jack").0.lines().filter(line => line.starts_with("    "))
+  "{summary.cut_text("  Cut the").0.trim()} | {marks.join(" ").words().list().join(" ")}"
+}
+
+table Spread                        | arguments: Str                        | bays: Str | marks: Str {
+  wide                              | "--length 18ft --width 14ft --pitch 6 --east 10 --west 10 --overhang 12 --spacing 24"
+    | `5 equal bays of 1' 11 1/16"`
+    | `4' 2 3/8" 6' 1 7/16" 8' 0 1/2" 9' 11 1/2" 11' 10 9/16" 13' 9 5/8"`
+  porch                             | "--length 20ft --width 14ft --pitch 6 --east 10 --west 10 --overhang 12"
+    | `9 equal bays of 1' 3 7/16"`
+    | `4' 2 3/8" 5' 5 7/8" 6' 9 5/16" 8' 0 13/16" 9' 4 1/4" 10' 7 3/4" 11' 11 3/16" 13' 2 11/16" 14' 6 1/8" 15' 9 5/8"`
+  turned                            | "--length 10ft --width 18ft --pitch 8 --east 7 --north 9 --spacing 19.2"
+    | `6 equal bays of 1' 6 3/8"`
+    | `4' 8" 6' 2 3/8" 7' 8 3/4" 9' 3 1/8" 10' 9 1/2" 12' 3 7/8" 13' 10 1/4"`
+  raised
+    | "--length 12ft6in --width 9ft --pitch 6 --east 9 --west 9 --overhang 16 --spacing 24 --even-overhang"
+    | `4 equal bays of 1' 10 3/16"` | `2' 6 11/16" 4' 4 13/16" 6' 3" 8' 1 3/16" 9' 11 5/16"`
+  exact                             | "--length 12ft --width 8ft --pitch 8" | `3 equal bays of 1' 4"`
+    | `4' 0" 5' 4" 6' 8" 8' 0"`
+}
+
+test "--equal-bays spreads the commons, and the summary counts their bays" with scenarios {
+  with_tool(() => {
+    for roof in Spread.all {
+      expect about_bays("{roof.arguments} --equal-bays")
+        == "Its commons make {roof.bays}. | {roof.marks}"
+    }
+  })
+}
+
+// Six bays of 16 11/16" and one of 20" would be nearer to 16".
+test "equal bays are never wider than the spacing" with scenarios {
+  with_tool(() => {
+    expect list_for("--equal-bays --length 16ft4in --width 8ft --pitch 8")
+      .contains(`Its commons make 7 equal bays of 1' 2 5/16".`)
+    expect about_bays("--equal-bays --length 9ft8in --width 8ft --pitch 8")
+      == `Its commons make 2 equal bays of 10". | 4' 0" 4' 10" 5' 8"`
+  })
+}
+
+test "--equal-bays changes nothing if there's nothing to spread, or no room to" with scenarios {
+  with_tool(() => {
+    for roof in [
+      "--length 9ft",
+      "--length 9ft4in",
+      "--length 8ft",
+      "--length 8ft1in",
+      "--length 8ft4-1/4in --spacing 2",  // Two bays are too wide, and three would overlap.
+    ] {
+      plain = "{roof} --width 8ft --pitch 8"
+      expect list_for("{plain} --equal-bays") == list_for(plain)
+    }
+  })
+}
+
+test "--equal-bays takes no value, and is only given once" with scenarios {
+  with_tool(() => {
+    roof = "--length 12ft --width 8ft --pitch 8 --equal-bays"
+    for extra in ["=yes", " 3", " --equal-bays"] {
+      run = run_command("{roof}{extra}")
+      expect (run.exit_code, run.stdout) == (2, "")
+    }
+
+    expect run_command("{roof} --equal-bays")
+      == bad_option("--equal-bays was given twice (see --help)")
+    expect run_command("{roof} --even-overhang --even-overhang")
+      == bad_option("--even-overhang was given twice (see --help)")
+  })
+}

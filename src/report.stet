@@ -5,6 +5,7 @@ import ./format { angle, length, rounds_to_nothing }
 import ./framing { Commons, CornerJacks, FaceFraming, Framing, Hip, Plate }
 import ./hip_cuts { Place }
 import ./measure { Dimension }
+import ./ridge { Ridge }
 import ./ridge_joint { Trim }
 import ./roof { Face, Roof, neighbors }
 
@@ -46,6 +47,12 @@ fn corner_name(a: Face, b: Face) -> Text {
   if a is :north | :south { "{a.name}-{b.name}" } else { "{b.name}-{a.name}" }
 }
 
+// Begins with its line break, since most lists don't have it.
+fn bays_line(ridge: Ridge) -> Text {
+  width = ridge.equal_bay else return ""
+  "\n  Its commons make {ridge.commons.size - 1} equal bays of {length(width)}."
+}
+
 fn summary(roof: Roof, framing: Framing) -> Text {
   Framing { ridge, board, eave_drop, .. } = framing
   (start, end) = neighbors(ridge.sides.0)
@@ -59,7 +66,7 @@ fn summary(roof: Roof, framing: Framing) -> Text {
   """
     ROOF  {given(roof.length)} west to east by {given(roof.width)} south to north
       Rafters are {given(roof.rafter_thickness)} thick, on {given(roof.spacing)} centers.
-      {top}
+      {top}{bays_line(ridge)}
       Cut the {given(roof.ridge_thickness)} ridge board {length(board.length)} long.
       It starts {length(board.start)} in from the {start.name} wall, in line with that face's common.
       From the rafters' tops at the {walls}, the peak is {length(ridge.peak)} up,
