@@ -3,7 +3,7 @@
 
 import random
 import ./examples { plain_roof, with_even_overhang }
-import ./framing { FaceFraming, frame }
+import ./framing { FaceFraming, Framing, frame }
 import ./impossible { Impossible }
 import ./measure { Inches }
 import ./ridge_joint
@@ -122,7 +122,7 @@ fn height_at(roof: Roof, point: Point) -> F64 {
 
 // The board goes in from the wall that the list names, in line with that face's common.
 fn place_board(roof: Roof, sheet: Sheet) -> Outline {
-  ListedRidge { start_wall, end_wall, length, peak, board } = sheet.ridge
+  ListedRidge { start_wall, end_wall, length, peak, board, bays: _ } = sheet.ridge
   (first, last) = neighbors(start_wall)
   corner = Corner { roof, face: start_wall, neighbor: first }
   [center] = sheet.faces[Int(start_wall)].commons.centers else panic("an end has one common")
@@ -319,6 +319,30 @@ fn check_bays(roof: Roof, framed: FaceFraming) {
   expect centers[0] < slack and wall - centers[centers.size - 1] < slack
 }
 
+// If the list says that the bays are equal, they are on both side faces, and it counts them
+// rightly.
+fn check_equal_bays(roof: Roof, sheet: Sheet) {
+  (spacing, thickness) = (F64(roof.spacing), F64(roof.rafter_thickness))
+  for face in [neighbors(sheet.ridge.start_wall).0, neighbors(sheet.ridge.start_wall).1] {
+    marks = sheet.faces[Int(face)].commons.centers
+    span = marks[marks.size - 1] - marks[0]
+
+    // Tries every count, and keeps the widths that leave no overlap and no bay that's too wide.
+    widths = List
+      .filled_by(marks.size + 2, i => span / F64(i + 1))
+      .filter(width => thickness - 1e-9 < width < spacing + 1e-9)
+    nearest = widths.min_by(width => (width - spacing).abs())
+    if roof.equal_bays and nearest is some(width) and not is_close(width, span) {
+      expect sheet.ridge.bays is some(bays)
+        and bays.count == marks.size - 1
+        and rounds_to(width, bays.width)
+      for i in 1..marks.size { expect is_close(marks[i] - marks[i - 1], width) }
+    } else {
+      expect sheet.ridge.bays is none
+    }
+  }
+}
+
 // A row of jacks only ends where the next one wouldn't clear the hip's side at the eave.
 fn check_row_is_full(roof: Roof, sheet: Sheet, side: ListedSide, neighbor: Face) {
   framed = sheet.faces[Int(side.face)]
@@ -484,6 +508,7 @@ fn assemble(roof: Roof, sheet: Sheet) {
     expect timbers[..i].all(earlier => gap(timber, earlier) > -tolerance)
   }
 
+  check_equal_bays(roof, sheet)
   check_set_lines(sheet)
   check_trims(roof, sheet, board, commons, hips, jacks)
   for framed in sheet.faces {
@@ -815,4 +840,60 @@ test "a roof goes together as its hips and jacks pass the corners" {
   house = Roof { ..plain_roof(144, 134, sides: 9, ends: 12), hip_thickness: 1.875 }
   overhang = each(Inches(6), 12) + each(Inches(-0.000001), 0, 0.000001)
   expect try_to_build(with_even_overhang(house, overhang)) is none
+}
+
+// All of a roof but the commons between the ridge's first and last.
+fn without_inner_commons(take framing: Framing) -> Framing {
+  framing.ridge.equal_bay = none
+  keep_ends(edit framing.ridge.commons)
+  for edit framed in framing.faces { keep_ends(edit framed.commons.centers) }
+  framing
+}
+
+fn keep_ends(edit centers: List<F64>) {
+  if centers.size > 2 { centers.remove_range(1, centers.size - 1) }
+}
+
+// Builds a roof with equal bays, and compares it with the same roof without them. Returns whether
+// the list says that they're equal.
+fn try_to_spread(roof: Roof) -> Bool {
+  spread_roof = Roof { ..roof, equal_bays: true }
+  plain = frame(roof) catch reason {
+    expect try_to_build(spread_roof) == reason
+    return false
+  }
+
+  spread = frame(spread_roof)
+  sheet = Sheet.of(spread_roof, spread)
+  assemble(spread_roof, sheet)
+  expect without_inner_commons(spread) == without_inner_commons(plain)
+  expect sheet.ridge.bays is not none or spread == plain
+  sheet.ridge.bays is not none
+}
+
+test "a roof goes together with equal bays, and nothing else moves" (
+  seed: u64,
+  even_overhang: Bool,
+) {
+  var rng = random.new(seed)
+  for _ in 0..3 {
+    _ = try_to_spread(Roof { ..wild_roof(edit rng), even_overhang })
+  }
+
+  _ = try_to_spread(crowded_roof(edit rng))
+}
+
+test "many wild roofs get equal bays, on level plates or raised ones" {
+  var rng = random.new(1)
+  even_overhang = each(false, true)
+  outcomes = List.filled_by(300, _ => try_to_spread(Roof { ..wild_roof(edit rng), even_overhang }))
+  expect outcomes.count(is_spread => is_spread) > 30
+}
+
+// On 2" centers, rafters of 1 1/2" make two equal bays in 3" to 4", and three in 4 1/2" to 6".
+test "crowded commons are spread just when they fit" {
+  sixteenths = each(0..=96)
+  roof = Roof { ..plain_roof(12 + Inches(0.0625) * sixteenths, 12, sides: 6, ends: 6), spacing: 2 }
+  expect can_be_framed(roof)
+  expect try_to_spread(roof) == (sixteenths is 48..=64 | 72..=96)
 }

@@ -13,7 +13,17 @@ import ./report
 import ./ridge_joint { Timber, Trim }
 import ./roof { Face, Roof, neighbors }
 
-pub data ListedRidge { start_wall: Face, end_wall: Face, length: F64, peak: F64, board: RidgeBoard }
+// The `Its commons make` line, as it's printed.
+pub data ListedBays { count: Int, width: F64 }
+
+pub data ListedRidge {
+  start_wall: Face,
+  end_wall: Face,
+  length: F64,
+  peak: F64,
+  board: RidgeBoard,
+  bays: ListedBays?,
+}
 
 // One column of a hip's table.
 pub data ListedSide {
@@ -122,6 +132,11 @@ fn Reader.cells(edit self) -> List<Text> {
     .map(cell => "{cell.trim()}")
 }
 
+fn Reader.bays(edit self) -> ListedBays? {
+  line = try @line_if("  Its commons make _ equal bays of _.")
+  ListedBays { count: line[0].to_int() else panic("not a number"), width: inches_in(line[1]) }
+}
+
 fn Reader.summary(edit self, roof: Roof, framing: Framing) -> ListedRidge {
   Framing { ridge, board, eave_drop, .. } = framing
   size = @line("ROOF  _ west to east by _ south to north")
@@ -140,6 +155,7 @@ fn Reader.summary(edit self, roof: Roof, framing: Framing) -> ListedRidge {
     line
   }
 
+  bays = @bays()
   cut = @line("  Cut the _ ridge board _ long.")
   check_length(cut[0], F64(roof.ridge_thickness))
   check_length(cut[1], board.length)
@@ -160,6 +176,7 @@ fn Reader.summary(edit self, roof: Roof, framing: Framing) -> ListedRidge {
     length: ridge.length,
     peak: ridge.peak,
     board,
+    bays,
   }
 }
 

@@ -20,3 +20,12 @@ set -eu
 [ "$(grep -c "FACE .* overhang 1000' 0\"\$" out)" = 4 ]
 [ "$(grep -c '^  287,998 jacks at the .*-east corner: miter 38.4' out)" = 2 ]
 grep -q "^  Raise its plate 41' 8\"," out
+
+# Nearly the longest ridge, in nearly the most bays. Its 999 feet are 191,501.6 of these spacings,
+# and the last common is still right at its end.
+"$PROGRAM" --length 1000ft --width 1ft --pitch 9 --overhang 1000ft --equal-bays \
+  --spacing 0.0626 --rafter 1/16 --hip 1/16 --ridge 1/16 > out
+
+grep -q '^  Its commons make 191502 equal bays of 1/16"\.$' out
+[ "$(grep -c '^  191,503 commons' out)" = 2 ]
+[ "$(grep -c " 999' 6\"\$" out)" = 2 ]
