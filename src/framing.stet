@@ -123,6 +123,14 @@ fn Plan.board(self) -> RidgeBoard {
 }
 
 fn Plan.commons(self, face: Face) -> Commons {
+  require @run(neighbors(face).0).abs() <= 36_001.0  // The peak is between the eaves.
+
+  claim if @ridge.is_spread_as_stated()
+      and @ridge.is_side(face)
+      and @ridge.equal_bay is some(width) {
+    result.centers.size == @ridge.commons.size and ridge.are_equal_bays(result.centers, width, 1e-8)
+  }
+
   slope = @roof.slope(face)
   apex = @run(neighbors(face).0)
   Commons {
@@ -232,6 +240,7 @@ fn Plan.face_framing(self, face: Face) -> FaceFraming {
 
   claim if succeeds { has_level_eave(@roof, @eave_drop(), result) }
   claim if succeeds { seats_its_jacks(@roof, result) }
+  claim if succeeds and @ridge.is_spread_as_stated() { has_the_listed_bays(@ridge, result) }
 
   proof reaches_the_eave(self, face)
   (first, last) = neighbors(face)
@@ -311,6 +320,15 @@ spec fn seats_its_jacks(roof: Roof, framed: FaceFraming) -> Bool {
     and every row in framed.corners { is_seated_row(roof, face, row) }
 }
 
+// Whether a side face's marks make as many equal bays as the summary gives, and as wide.
+spec fn has_the_listed_bays(listed: Ridge, framed: FaceFraming) -> Bool {
+  opaque
+  width = listed.equal_bay else return true
+  marks = framed.commons.centers
+  not listed.is_side(framed.face)
+    or (marks.size == listed.commons.size and ridge.are_equal_bays(marks, width, 1e-8))
+}
+
 fn fit_together(roof: Roof) -> Framing {
   if roof.spacing < roof.rafter_thickness {
     fail Impossible.rafters_overlap(F64(roof.rafter_thickness), F64(roof.spacing))
@@ -363,6 +381,11 @@ pub fn frame(roof: Roof) -> Framing {
 
   claim if succeeds {
     every framed in result.faces { seats_its_jacks(roof, framed) }
+  }
+
+  // If the bays are said to be equal, they are on both side faces.
+  claim if succeeds {
+    every framed in result.faces { has_the_listed_bays(result.ridge, framed) }
   }
 
   // What stands above a face at the ridge is listed with its trim, and nothing else is.

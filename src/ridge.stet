@@ -89,38 +89,98 @@ spec fn has_sound_bays(centers: [i128], spacing: i128, thickness: i128) -> Bool 
 fn equal_bay_count(length: i128, spacing: i128, thickness: i128) -> Int? {
   require length >= 0, 0 < thickness <= spacing
 
+  // The commons don't overlap, no bay is wider than the spacing, and no other such count is nearer.
+  claim if result is some(bays) {
+    bays >= 2
+      and is_sound_count(bays, length, spacing, thickness)
+      and every fewer in 1..bays { not is_sound_count(fewer, length, spacing, thickness) }
+  }
+
+  // It only gives up if one bay will do, or no count would.
+  claim if result is none and length > spacing {
+    every bays: Int { not is_sound_count(bays, length, spacing, thickness) }
+  }
+
   count = (length + spacing - 1) / spacing
   if count < 2 or count * thickness > length { none } else { Int(count) }
 }
 
-// Each center comes from its own place in the row, and the last is exactly at the ridge's end.
-fn spread_centers(length: F64, bays: Int) -> List<F64> {
-  List.filled_by(bays, i => F64(i) * (length / F64(bays))) + [length]
+spec fn is_sound_count(bays: Int, length: i128, spacing: i128, thickness: i128) -> Bool {
+  bays * thickness <= length <= bays * spacing
+}
+
+// Keeps the first and last commons, and works each of the others out from its own place in the row.
+fn Ridge.spread(self, bays: Int) -> Ridge {
+  require 2 <= bays <= 1_000_000  // The inputs allow fewer.
+  require @commons.size > 0, 0.0 <= @commons[0] <= @commons[@commons.size - 1] <= 36_001.0
+
+  claim has_same_ends(result, self), result.commons.size == bays + 1
+  claim result.equal_bay is not none, result.is_spread_as_stated()
+
+  (first, last) = (@commons[0], @commons[@commons.size - 1])
+  width = (last - first) / F64(bays)
+  between = List.filled_by(bays - 1, i => first + F64(i + 1) * width)
+  Ridge { ..self, commons: [first] + between + [last], equal_bay: width }
+}
+
+// Whether two ridges differ in nothing but the commons between their first and last.
+pub spec fn has_same_ends(a: Ridge, b: Ridge) -> Bool {
+  a.sides == b.sides
+    and identical((a.peak, a.length), (b.peak, b.length))
+    and identical(a.commons.first(), b.commons.first())
+    and identical(a.commons.last(), b.commons.last())
+}
+
+pub spec fn Ridge.is_spread_as_stated(self) -> Bool {
+  width = @equal_bay else return true
+  are_equal_bays(@commons, width, 1e-9)
+    and 0.0 <= width <= 36_001.0
+    and every center in @commons { center.abs() <= 40_000.0 }
+}
+
+// Whether there are at least two bays, and each is `width` from center to center.
+pub spec fn are_equal_bays(centers: [F64], width: F64, tolerance: F64) -> Bool {
+  centers.size >= 3
+    and every i in 1..centers.size { (centers[i] - centers[i - 1] - width).abs() <= tolerance }
 }
 
 // The ridge runs between whichever pair of opposite faces meets lower, so any four pitches have
 // one.
-pub fn find(roof: Roof) -> Ridge {
+fn find_on_spacing(roof: Roof) -> Ridge {
   require roof.rafter_thickness <= roof.spacing
 
   runs_east_west = length_between(roof, (:north, :south)).parts >= 0
   sides: (Face, Face) = if runs_east_west { (:north, :south) } else { (:east, :west) }
   Fraction { parts, scale } = length_between(roof, sides)
-  (spacing, thickness) = (roof.spacing.units * scale, roof.rafter_thickness.units * scale)
-  bays = if roof.equal_bays { equal_bay_count(parts, spacing, thickness) } else { none }
+  centers = common_centers(parts, roof.spacing.units * scale, roof.rafter_thickness.units * scale)
   parts_per_inch = F64(scale) * 1e6
-  length = F64(parts) / parts_per_inch
   span = F64(base(roof, neighbors(sides.0).0))
   base_drop = F64(roof.level_margin()) * roof.least_slope()
   Ridge {
     sides,
     peak: span / (1.0 / roof.slope(sides.0) + 1.0 / roof.slope(sides.1)) - base_drop,
-    length,
-    commons: if bays is some(count) {
-      spread_centers(length, count)
-    } else {
-      common_centers(parts, spacing, thickness).map(center => F64(center) / parts_per_inch)
-    },
-    equal_bay: bays.map(count => length / F64(count)),
+    length: F64(parts) / parts_per_inch,
+    commons: centers.map(center => F64(center) / parts_per_inch),
+    equal_bay: none,
   }
+}
+
+pub fn find(roof: Roof) -> Ridge {
+  require roof.rafter_thickness <= roof.spacing
+
+  // Only the option moves any commons, and only those between the first and last. If they move,
+  // their bays are equal.
+  claim has_same_ends(result, find_on_spacing(roof)), result.is_spread_as_stated()
+  claim if result.equal_bay is none {
+    identical(result, find_on_spacing(roof))
+  } else {
+    roof.equal_bays
+  }
+
+  ridge = find_on_spacing(roof)
+  if not roof.equal_bays { return ridge }
+
+  Fraction { parts, scale } = length_between(roof, ridge.sides)
+  bays = equal_bay_count(parts, roof.spacing.units * scale, roof.rafter_thickness.units * scale)
+  if bays is some(count) { ridge.spread(count) } else { ridge }
 }
