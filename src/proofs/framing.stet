@@ -51,3 +51,26 @@ proof fn sides_are_in_range(roof: Roof) {
     -240_001.0 <= roof.raise(face) - roof.raise(neighbor) <= 240_001.0
   }
 }
+
+// The ridge board, the hips, the plates, the commons' cuts and where each row of jacks starts don't
+// depend on the commons between the ridge's first and last.
+pub proof fn only_the_ends_matter(roof: Roof, a: Ridge, b: Ridge, face: Face, neighbor: Face) {
+  spec (one, other) = (Plan { roof, ridge: a }, Plan { roof, ridge: b })
+
+  require ridge.has_same_ends(a, b), a.commons.size > 0, b.commons.size > 0
+  require 0.0 <= a.peak <= 1e6, one.run(neighbors(face).0).abs() <= 36_001.0  // as `frame` checks
+
+  claim identical(one.first_common(face, neighbor), other.first_common(face, neighbor))
+  claim identical(one.board(), other.board())
+  claim identical(
+    Commons { ..one.commons(face), centers: [] },
+    Commons { ..other.commons(face), centers: [] },
+  )
+  claim if one.place(face, neighbor) returns place {
+    if other.place(face, neighbor) returns other_place { identical(place, other_place) }
+  }
+
+  claim if one.plate(face) returns plate {
+    if other.plate(face) returns other_plate { identical(plate, other_plate) }
+  }
+}
