@@ -56,28 +56,34 @@ With `--equal-bays`, the commons between the ridge's first and last are spread s
 The bays are as near to `--spacing` as they can be without being wider. If that line is missing, the list is as it is without the option. Either the ridge is no longer than the spacing, or the rafters are so close that spreading them would make them overlap.
 
 ## What's proved
-The numbers are those of the rules in NOTES.md.
+The numbers are those of the rules in NOTES.md. Lengths are proved before rounding, to a millionth of an inch or better unless the table says otherwise.
 
-| Rule | Proved | Where the proof stops |
+| Rule | Proved | Only tested |
 |-|-|-|
-| 1 | The shift puts a hip's two edges at the same height, to a billionth of an inch. Each bevel's two marks, across the top and down the side, lie in its face to a millionth, and the two bevels meet. Each corner has a hip, which is worked out for its two faces and the thickness that was given. | The bevel's angle in degrees is only tested. |
-| 2 | Before rounding, every jack's long and short points touch the side of its corner's shifted hip, to a thousandth of an inch in plan. | Its saw angles, its heel mark and the overhang that it's measured from are only tested. |
-| 3 | The text that's written for a length reads back as the nearest sixteenth. Each jack is worked out from its own place on the wall, so no error builds up along a row. | A shift of `less than 1/32"` is only tested. |
-| 4 | Every face has a row of jacks at each end. Its bays are the spacing, from the first common on, and it only ends where another jack wouldn't clear the hip. That no jack reaches the other face's common is checked on every roof, which is refused if one does. The commons along the ridge don't overlap, and no bay between them is wider than the spacing unless it has no room for a rafter. With `--equal-bays`, the number of bays is the least that's no wider than the spacing, and leaves no overlap. None is chosen only if one bay will do, or no number would. | The commons' layout and the number of equal bays are proved in whole numbers. Finding the ridge, turning that layout into marks on the walls, and where a row's first common stands are only tested. So is any overlap with a hip's ends or the ridge board. |
-| 5 | Each measurement of the roof that's framed is exactly what was typed, as src/notation.stet defines that. | It takes the standard library's word for what a decimal's digits are worth, which a `tested claim` checks. That a good measurement is accepted, and that a likely slip such as `2ft12in` isn't, is only tested. |
-| 6 | A roof that's framed gets its own list and no other, or exit code 3 if that can't be written. A roof that's refused gets its explanation and exit code 1, and no list. Rafters that are thicker than their spacing are refused. | Which other roofs are refused, and what the explanation says, are only tested. |
-| 7 | If a corner of the ridge board's top, or of a common's top cut, is more than 1/32" above any face, there's a trim for that timber and face. Each trim is the height of the worst such corner. Both hold to a millionth of an inch, before rounding. | The corners are measured from the ridge that was found. That its first and last commons cover its ends, equally far in, is checked on every roof. That the list's lengths and marks put the timbers at those corners is only tested. So is that hips, jacks and the commons further along never stand above the roof. |
-| 8 | Each trim's timber has a corner that's more than 0.03" above the plane of the face that's named. | As for rule 7. That the corner is over the face itself, and not just its plane, is only tested. |
-| 9 | With `--even-overhang`, every face's overhang is the one that was typed, to a billionth of an inch. With or without it, every face falls from its plate to the same height at its eave, to a millionth. No plate is lowered, and only a steeper face's is raised, and only with the option. | That the commons' and hips' lengths bring their tails to those eaves is only tested. |
-| 10 | A jack with a heel has its long edge no nearer its corner than the end of its face's plate. For any hip, each side's mark is no nearer the corner than the end of the plate on the wall that it's said to cross. The side on the higher plate crosses its own wall. | It's only tested that a plate is under the commons, that it reaches a heel from its far end too, and that a hip's marks are where its sides cross the walls. So are the heels' lengths, and how much less to leave above a hip's seat. |
-| 11 | If the commons were spread, every bay between the marks on both side faces is the one width that's kept for the summary, to a hundred-millionth of an inch. Each of those faces has as many marks as the ridge has commons, which is what the summary counts. | That the line prints that width and count is only tested. |
-| 12 | Spreading leaves the ridge's direction, height and length, and its first and last commons, exactly as they were. Given those, the ridge board, the hips, the plates, the commons' cuts and the mark that each row of jacks starts from are the same. | That nothing else reads the option is only tested, by comparing whole roofs with and without it. So is that the jacks, the trims and any refusal come out the same. |
+| 1. Hips lie flush | Each corner has a hip, worked out for its two faces and the thickness that you gave. The shift puts its two edges at the same height. Each bevel's two marks lie in its face, and the two bevels meet. | The bevels' angles in degrees. |
+| 2. Jacks fit | Every jack's long and short points touch the side of the shifted hip, to a thousandth of an inch in plan. | Its saw angles and its heel mark. |
+| 3. Rounding comes last | A length is written as the nearest sixteenth. Each jack is worked out from its own place on the wall, so no error builds up along a row. | A shift of `less than 1/32"`. |
+| 4. No overlaps or wide bays | Jacks stand on the spacing from the nearest common toward each corner, until another wouldn't clear the hip. The layout of the commons along the ridge has no overlap, and no bay wider than the spacing unless there's no room in it for a rafter. | Turning that layout into marks on the walls, including the one that the jacks start from. That nothing overlaps a hip's ends or the ridge board. |
+| 5. Measurements are exact | Each measurement is taken exactly as you typed it, in the notation that src/notation.stet defines. | That the standard library reads a decimal's digits rightly. That a good measurement is accepted, and a likely slip such as `2ft12in` isn't. |
+| 6. A list or an explanation | A roof that's framed gets its own list, or exit code 3 if that can't be written. A roof that's refused gets its explanation, exit code 1 and no list. Rafters that are thicker than their spacing are refused. | Which other roofs are refused, and what the explanation says. |
+| 7. No trim is missed | If a top corner of the ridge board or of a common's top cut is more than 1/32" above a face, there's a trim for that timber and face. The trim is the height of its worst corner. | That the listed lengths and marks put the timbers at those corners. That hips, jacks and the commons further along never stand above the roof. |
+| 8. No trim is needless | A timber that has a trim has one of those corners more than 0.03" above the plane of the face that's named. | That the corner is over the face itself, and not just its plane. |
+| 9. Eaves are level | The eaves are at one height all round. With `--even-overhang`, every face has the overhang that you typed. A plate is raised only with that option, and only under a steeper face. None is lowered. | That the commons' and hips' tails reach those eaves. Without the option, that the shallowest face has the overhang that you typed. |
+| 10. Heels have plates | A plate runs far enough toward each corner for the heel marks of that corner's jacks and hip. A hip's side on the higher plate crosses that plate's wall. | Which jacks say `no seat`, and the heels' lengths. That a plate is under the commons, reaches each heel from its far end too, and stops at the hip when it should. That a hip's marks are where its sides cross the walls, and how much less to leave above its seat. |
+| 11. Equal bays are equal | If the commons were spread, the bays on both side faces are equal, and have the count and width that are worked out for the summary. The count that's chosen is the fewest that are no wider than the spacing and leave no overlap. One is always found, unless a single bay will do or no count fits. | That `--equal-bays` does spread the commons, and by that count. |
+| 12. Nothing else moves | Spreading leaves the ridge and its first and last commons as they were. So the ridge board, the hips, the plates, the commons' cuts and the marks that the jacks start from are the same too. | That nothing else depends on the option, and that the jacks, the trims and any refusal come out the same. |
 
-The ridge board's height is proved too, given the peak: one edge of its top is in a side face, and the other isn't above the opposite one.
+The ridge board's height is proved too: one edge of its top is in a side face, and the other isn't above the opposite face.
 
-Two jobs are only tested, for all of these. One is matching each option to its face or timber, such as `--east` to the east face. The other is putting the answers in the list: each figure in its right place, and words such as which way to shift a hip.
+The rules also rely on these jobs, which are only tested:
+- **Accepting a good roof.** The proofs say what's true of a roof if it's framed, and not that it will be.
+- **Finding the ridge:** its direction, height and length. Commons, jacks, trims and the ridge board are measured from it.
+- **Matching each option to its face or timber,** such as `--east` to the east face.
+- **Writing the list:** each figure in its right place, and words such as which way to shift a hip.
 
-The proofs cover the runs that finish. Freedom from crashes is tested at the limits of the measurements, and isn't proved. The ranges of numbers are checked at run time.
+Two things are checked on every run. No jack may reach the other face's common, or the roof is refused. The first and last commons have to cover the ridge's ends, equally far in, or the program stops with no list.
+
+Freedom from crashes isn't proved. It's tested at the limits of the measurements, and the ranges of numbers are checked as the program runs.
 
 ## What's only tested
 The last column above, and the lengths and cuts of hips, commons and the ridge board. So are the `Set` lines, and the order of the `Trim` lines. Besides examples that were worked by hand, and three whole lists in test/, these run on generated roofs, with and without `--even-overhang` and `--equal-bays`, from ordinary ones to the limits of the pitches:
