@@ -1,8 +1,7 @@
 # Notes
 
 ## Open questions about the spec
-- **May `--equal-bays` make a bay wider than `--spacing`?** The ticket asks for the width that's nearest the spacing, which for an 8' 4" ridge on 16" centers is 6 bays of 16 11/16". That breaks rule 4, which the ticket doesn't lift, so the list has 7 bays of 14 5/16". For the same reason a 20" ridge gets two bays of 10", and not a single one.
-- **What should `--equal-bays` do if no equal bays keep rule 4?** With a spacing under twice the rafters' thickness, one count can be too wide while the next makes the commons overlap. The list is then as it is without the option, and doesn't say that the bays are equal.
+None.
 
 ## Rules that must always hold
 1. A hip's two beveled edges stand at the same height, and its bevels lie flush with both faces.
@@ -48,7 +47,7 @@ Rules 1 to 8 hold with `--even-overhang` too, and all of them hold with `--equal
 - Hip lines start at the eaves' corners, so the ridge may turn the other way. The key's `hip line` says `from the eaves' corner`, and its `heel` entry ends with `A hip's "It sits on" line overrides that height.`
 - Marks along a wall start at the building's corner. Heights start at the lowest walls, and the summary says `at the lowest walls`.
 - A raised face has a `Raise its plate` line under its heading, unless the raise rounds to nothing. It's marked from the same corner as the commons. At each end the raised part runs to the corner, unless both sides of that hip cross this wall, and then it stops at the side that's nearer the corner. All crossings are at the wall's outside.
-- A jack has a heel only if its long edge crosses its own face's wall. One whose long edge passes beyond the building's corner, or exactly through it, says `no seat` however long it is.
+- A jack has a heel just if its long edge crosses its own face's wall, however little of it is on the building. One whose long edge passes beyond the building's corner, or exactly through it, says `no seat` however long it is.
 - Each side of a hip has its `heel` and `corner to side, along wall` measured to the wall that it really crosses, which the row `wall crossed` names on all four hips. A side that goes exactly through the corner may name either.
 - A hip has one level seat, on the steeper face's plate. A line above its table names that plate, and says how much less to leave above the seat at the shallower side's heel. The whole line is left out if that rounds to nothing. A hip is listed however little wood that leaves, and the carpenter judges it from the figure.
 - A roof is also refused if a face reaches the peak at or outside its wall, or if any common or either side of a hip doesn't cross a wall before its top cut. A common has to cross with its whole thickness, and a top cut that's exactly over the wall's outside doesn't count. No explanation has a negative distance.
