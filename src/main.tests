@@ -271,6 +271,21 @@ test "the key defers to a hip's seat line on raised plates, even if no hip has o
   })
 }
 
+test "the key says how to cut a raised plate's end, and only on raised plates" with scenarios {
+  with_tool(() => {
+    roof = "--length 20ft --width 15ft --pitch 6 --east 10 --west 10 --overhang 12"
+    ending = """
+      from the eaves' corner up to the ridge.
+        plate     A raised plate's marks are at the outside of the wall. Beside a shallower face, cut
+                  its end flush with the hip's side on that face, not square, to clear the jacks there.
+        trim      Measured plumb, at the corner that stands furthest above the face.
+
+      """
+    expect list_for("{roof} --even-overhang").ends_with(ending)
+    expect not list_for(roof).contains("raised plate")
+  })
+}
+
 // What a list says of the ridge's direction, the plates and the north-east hip's seat.
 fn about_plates(arguments: Str) -> Text {
   topics = ["ridge runs", "FACE", "plate", "  heel  ", "wall crossed", "corner to side"]
