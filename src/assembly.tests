@@ -418,6 +418,28 @@ fn check_seat(roof: Roof, sheet: Sheet, seat: ListedSeat?, side: ListedSide, oth
   expect is_close(short_of_corner, if marks is [a, b] { min(a, b) } else { 0.0 })
 }
 
+// Cuts the end of the plate that's raised beside `side`'s face as the list says to. None of that
+// face's `jacks` may run into it.
+fn check_plate_end(roof: Roof, sheet: Sheet, side: ListedSide, raised: Face, jacks: [Outline]) {
+  if roof.pitch(raised) <= roof.pitch(side.face) or margin_of(roof) == 0.0 { return }
+
+  corner = Corner { roof, face: raised, neighbor: side.face }
+  (mark, inward) = mark_of(side, raised)  // `check_seat` finds the plate's own mark here too.
+  slant = if sheet.cuts_plates_to_hips { 1.0 / side.edge.tail.bevel.tan() } else { 0.0 }
+
+  // The plate's width isn't asked for, so this one is wide enough to reach any jack.
+  width = F64(roof.wall_length(side.face))
+  inside = mark + (width - inward) * slant
+  plate = [
+    (mark, 0.0),
+    (mark, inward),
+    (inside, width),
+    (inside + 1.0, width),
+    (inside + 1.0, 0.0),
+  ].map(((along, across)) => corner.point(along, across))
+  expect jacks.all(jack => gap(jack, plate) > -tolerance)
+}
+
 // Each face's commons climb from the plate to where they're said to stand against the board.
 fn check_set_lines(sheet: Sheet) {
   for i, framed in sheet.faces {
@@ -517,10 +539,11 @@ fn assemble(roof: Roof, sheet: Sheet) {
   }
 
   for hip in sheet.hips {
-    check_row_is_full(roof, sheet, hip.near, hip.far.face)
-    check_row_is_full(roof, sheet, hip.far, hip.near.face)
-    check_seat(roof, sheet, hip.seat, hip.near, hip.far)
-    check_seat(roof, sheet, hip.seat, hip.far, hip.near)
+    for (side, other) in [(hip.near, hip.far), (hip.far, hip.near)] {
+      check_row_is_full(roof, sheet, side, other.face)
+      check_seat(roof, sheet, hip.seat, side, other)
+      check_plate_end(roof, sheet, side, other.face, jacks[Int(side.face)])
+    }
   }
 }
 

@@ -53,6 +53,7 @@ pub data Sheet {
   hips: List<ListedHip>,
   above_board: List<F64>,  // for each face's commons, as it's printed
   trims: List<Trim>,
+  cuts_plates_to_hips: Bool,  // whether the key says to, and not to leave their ends square
 }
 
 fn whole_number(text: Str) -> F64 { F64(text.parse_digits(10) else panic("not a number")) }
@@ -374,5 +375,14 @@ pub fn Sheet.of(roof: Roof, framing: Framing) -> Sheet {
 
   _ = reader.line("")
   _ = reader.line("HOW TO READ THIS")
-  Sheet { ridge, eave_drop: framing.eave_drop, faces: framing.faces, hips, above_board, trims }
+  key = reader.lines[reader.next..].map(line => line.trim()).join(" ")
+  Sheet {
+    ridge,
+    eave_drop: framing.eave_drop,
+    faces: framing.faces,
+    hips,
+    above_board,
+    trims,
+    cuts_plates_to_hips: key.contains("cut its end flush with the hip's side on that face"),
+  }
 }
