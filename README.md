@@ -45,7 +45,9 @@ With `--even-overhang`, the hip lines start at the eaves' corners, so a hip betw
     NORTH-EAST HIP  3" thick, 7' 5 3/4" from point to point
       It sits on the east plate. Leave 2 3/8" less above the seat on its north side.
 
-Check that this leaves enough wood, since the program doesn't know the timbers' depth. A long overhang can keep a common or a hip from reaching its wall. That roof is refused, and the explanation says if it could be framed without the option.
+Check that this leaves enough wood, since the program doesn't know the timbers' depth. A plate's marks are at the outside of the wall. Beside a shallower face, cut its end flush with the hip's side on that face, since a square end can block the jacks there.
+
+A long overhang can keep a common or a hip from reaching its wall. That roof is refused, and the explanation says if it could be framed without the option.
 
 ### Equal bays along the ridge
 With `--equal-bays`, the commons between the ridge's first and last are spread so that there's no short bay. Nothing else moves, and the jacks stay on `--spacing`. For `--length 20ft --width 14ft --pitch 6 --east 10 --west 10`, the summary says:

@@ -19,6 +19,14 @@ fn key(roof: Roof) -> Text {
     ""
   }
 
+  plate_entry: Text = if roof.has_raised_plates() {
+    "\n  plate     A raised plate's marks are at the outside of the wall. Beside a shallower "
+      + "face, cut\n            its end flush with the hip's side on that face, not square, to "
+      + "clear the jacks there."
+  } else {
+    ""
+  }
+
   """
     HOW TO READ THIS
       length    Along the top edge, from the tail cut to the top cut. Allow stock for their slant.
@@ -29,7 +37,7 @@ fn key(roof: Roof) -> Text {
       center    From the building's corner, along the wall. A minus is out in the overhang.
       miter     With the timber on its wide side, swing the saw this far off square.
       bevel     Tilt the blade this far. If it won't go, mark both sides and cut by hand.
-      hip line  Where the two faces meet, from the {outline} corner up to the ridge.
+      hip line  Where the two faces meet, from the {outline} corner up to the ridge.{plate_entry}
       trim      Measured plumb, at the corner that stands furthest above the face.
 
     """

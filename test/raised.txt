@@ -164,4 +164,6 @@ HOW TO READ THIS
   miter     With the timber on its wide side, swing the saw this far off square.
   bevel     Tilt the blade this far. If it won't go, mark both sides and cut by hand.
   hip line  Where the two faces meet, from the eaves' corner up to the ridge.
+  plate     A raised plate's marks are at the outside of the wall. Beside a shallower face, cut
+            its end flush with the hip's side on that face, not square, to clear the jacks there.
   trim      Measured plumb, at the corner that stands furthest above the face.
