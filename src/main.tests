@@ -524,3 +524,19 @@ test "--equal-bays takes no value, and is only given once" with scenarios {
       == bad_option("--even-overhang was given twice (see --help)")
   })
 }
+
+test "a ridge board or a hip's top cut that's exactly at a wall is refused" with scenarios {
+  with_tool(() => {
+    for (roof, width, narrower, advice) in [
+      ("--pitch 1 --north 10 --ridge 5.5", "2ft6-1/4", "2ft6.249", "thinner --ridge"),
+      ("--pitch 3 --east 4 --west 4 --hip 3", "8.4in", "8.399in", "thinner --hip"),
+    ] {
+      run = run_command("--length 20ft --width {width} {roof}")
+      expect run.exit_code == 1 and run.stderr.contains(advice)
+      expect run == run_command("--length 20ft --width {narrower} {roof}")
+    }
+
+    expect list_for("--length 20ft --width 2ft7 --pitch 1 --north 10 --ridge 5.5")
+      .contains(`13 commons: length 1/16", heel 1/16"`)
+  })
+}
