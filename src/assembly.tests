@@ -663,7 +663,7 @@ fn check_explanation(roof: Roof, explanation: Str) {
 }
 
 // Assembles a roof, or else checks why it was refused and returns that.
-fn try_to_build(roof: Roof) -> Impossible? {
+pub fn try_to_build(roof: Roof) -> Impossible? {
   framing = frame(roof) catch reason {
     check_refusal(roof, reason)
     check_explanation(roof, reason.explanation())
@@ -767,14 +767,14 @@ test "an odd roof goes together unless it's refused" {
 }
 
 // Draws small and large values equally often. Half are whole sixteenths, so that there are ties.
-fn draw(edit rng: random.Rng, low: F64, high: F64) -> Inches {
+pub fn draw(edit rng: random.Rng, low: F64, high: F64) -> Inches {
   inches = low * (high / low).pow(rng.float())
   typed = if rng.below(2) == 0 { (inches * 16.0).round() / 16.0 } else { inches }
   Inches.from_float(typed, :half_even) else panic("it's in range")
 }
 
 // The pitches and thicknesses go far beyond any real roof's. It has few rafters, to stay quick.
-fn wild_roof(edit rng: random.Rng) -> Roof {
+pub fn wild_roof(edit rng: random.Rng) -> Roof {
   (flattest, steepest) = if rng.below(2) == 0 { (0.0625, 240.0) } else { (2.0, 24.0) }
   spacing = draw(edit rng, 1.0, 400.0)
   bay = F64(spacing)

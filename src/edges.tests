@@ -1,0 +1,131 @@
+// Puts roofs of every size exactly on each rule's edge, facing each way and on level or raised
+// plates. There, and just to either side, the program has to answer as the exact model does.
+
+import random
+import ./assembly { draw, try_to_build, wild_roof }
+import ./exact { Answer, Edge, Exact, Spot, TooClose }
+import ./framing { frame }
+import ./impossible { Impossible }
+import ./measure { Dimension, Inches }
+import ./roof { Face, Pitches, Roof }
+
+fn answer_for(reason: Impossible) -> Answer {
+  match reason {
+    :rafters_overlap(_, _) => :rafters_overlap
+    :peak_outside_wall(face, _) => :no_peak(face)
+    :ridge_over_wall(face, _) => :no_commons(face)
+    :no_room_for_hip(face, neighbor, _, _)
+      | :common_misses_wall(face, neighbor, _, _)
+      | :hip_is_too_far_along(face, neighbor, _, _) => :no_corner(face, neighbor)
+    :jack_misses_hip(_, _) | :jack_is_crowded(_, _) => :listed  // The model has no jacks.
+    :only_on_raised_plates(cause) => answer_for(cause)
+  }
+}
+
+fn answer_given(roof: Roof) -> Answer {
+  _ = frame(roof) catch reason { return answer_for(reason) }
+  :listed
+}
+
+fn checked_answer(roof: Roof) -> Answer {
+  given = answer_given(roof)
+  right = Exact(roof).answer() catch TooClose(_) { return given }
+  expect given == right
+  given
+}
+
+// A hip's side can only be exactly on an edge if its pitches are two sides of such a triangle.
+const right_triangles: [(Int, Int, Int)] = [
+  (3, 4, 5),
+  (5, 12, 13),
+  (8, 15, 17),
+  (7, 24, 25),
+  (20, 21, 29),
+  (9, 40, 41),
+]
+
+// A wild roof whose lengths are so divisible that an edge is often a whole number of millionths
+// away.
+fn divisible_roof(edit rng: random.Rng, spot: Spot, even_overhang: Bool) -> Roof {
+  (a, b, c) = right_triangles[rng.below(right_triangles.size)]
+  unit = draw(edit rng, 0.0625, 5.5)
+  legs = if rng.below(2) == 0 { [unit * a, unit * b] } else { [unit * b, unit * a] }
+  var pitches = Face.all.map(_ => legs[rng.below(2)])
+  pitches[Int(spot.face)] = legs[0]
+  pitches[Int(spot.neighbor)] = legs[1]
+
+  grain = 4 * a * b * c * (a + b)
+  wild = wild_roof(edit rng)
+  Roof {
+    length: round_up(wild.length, grain),
+    width: round_up(wild.width, grain),
+    pitches: Pitches { north: pitches[0], east: pitches[1], south: pitches[2], west: pitches[3] },
+    overhang: round_up(wild.overhang, grain),
+    spacing: round_up(wild.spacing, grain),
+    rafter_thickness: round_up(wild.rafter_thickness, grain),
+    hip_thickness: round_up(wild.hip_thickness, grain),
+    ridge_thickness: round_up(wild.ridge_thickness, grain),
+    even_overhang,
+  }
+}
+
+fn round_up(inches: Inches, millionths: Int) -> Inches {
+  Inches.units(inches.units.round_up(millionths))
+}
+
+// Adds to a measurement that moves the roof across an edge. It's none if that's out of range.
+fn nudged(take roof: Roof, edge: Edge, more: Inches) -> Roof? {
+  match edge {
+    :peak_at_wall | :board_at_wall | :common_at_corner | :hip_at_wall => {
+      roof.length = try Dimension.of(roof.length + more)
+      roof.width = try Dimension.of(roof.width + more)
+    }
+  }
+
+  roof
+}
+
+// Sees how fast a nudge closes the gap, and nudges that far. It's none if that misses the edge.
+fn moved_onto(roof: Roof, spot: Spot) -> Roof? {
+  gap = Exact(roof).gap(spot)
+  closed = gap - Exact(try nudged(roof, spot.edge, 0.125)).gap(spot)
+  more = try Inches.from_float(0.125 * gap / closed, :half_even)
+  moved = try nudged(roof, spot.edge, more)
+  if Exact(moved).gap(spot) == 0.0 { moved } else { none }
+}
+
+// It has few rafters, to stay quick.
+fn roof_on(edit rng: random.Rng, edge: Edge, even_overhang: Bool) -> Roof {
+  loop {
+    (face, neighbor) = exact.corners[rng.below(exact.corners.size)]
+    spot = Spot { edge, face, neighbor }
+    roof = moved_onto(divisible_roof(edit rng, spot, even_overhang), spot) else continue
+    if max(roof.length, roof.width) + roof.overhang * 2 < roof.spacing * 20 { return roof }
+  }
+}
+
+// Checks a roof that's on an edge, and the two that are `step` to either side. Returns whether the
+// edge decided their answers, which it doesn't if they're refused for something else.
+fn check_edge(roof: Roof, edge: Edge, step: Inches) -> Bool {
+  on_it = checked_answer(roof)
+  _ = try_to_build(roof)
+  beside = [step, -step].filter_map(more => nudged(roof, edge, more)).map(checked_answer)
+  beside.any(answer => answer != on_it)
+}
+
+// Each edge, with and without an even overhang. Only that can put the peak over a wall.
+const cases: List<(Edge, Bool)> = [(Edge.peak_at_wall, true)]
+  + [Edge.board_at_wall, :common_at_corner, :hip_at_wall].flat_map(
+    edge => [false, true].map(even_overhang => (edge, even_overhang))
+  )
+
+test "a roof that's exactly on a rule's edge, or just beside it, gets that rule's answer" {
+  (edge, even_overhang) = each(cases)
+  var rng = random.new(1), decided = 0
+  for _ in 0..200 {
+    roof = roof_on(edit rng, edge, even_overhang)
+    if check_edge(roof, edge, step: 0.000001) { decided += 1 }
+  }
+
+  expect decided >= 20
+}
