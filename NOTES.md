@@ -16,6 +16,8 @@ None.
 10. Wherever the list gives a heel, there's a plate under it, at the height that puts that timber's top in its face.
 11. When the list says that the bays are equal, they are, before rounding, and it counts them rightly.
 12. `--equal-bays` moves no timber but the commons between the ridge's first and last.
+13. A roof that's exactly on a rule's edge gets that rule's answer, whatever its size, whichever way it faces, and with or without `--even-overhang`.
+14. Every common and every side of a hip that's listed crosses a wall before its top cut.
 
 Rules 1 to 8 hold with `--even-overhang` too, and all of them hold with `--equal-bays`.
 
@@ -36,6 +38,7 @@ Rules 1 to 8 hold with `--even-overhang` too, and all of them hold with `--equal
 - Tails are cut plumb. A hip's tail is cut to both eave lines.
 - The timbers' depth isn't asked for. So the list gives each birdsmouth's heel mark but not its seat, and the carpenter judges from the `Set` lines whether a common bears on the ridge board.
 - A roof is refused if its rafters are thicker than their spacing, the ridge board reaches a wall, a hip can't cross the wall before it meets a common, or even one jack would hit a common before the hip. That last is put down to the pitches if the jack's face is more than twice as steep as the other, and otherwise to the close spacing.
+- A top cut that's exactly over the wall's outside hasn't crossed it. That roof is refused for the same reason as a slightly narrower one.
 - A length that's exactly halfway between two sixteenths may be rounded either way. Angles are printed to a tenth of a degree.
 - A fraction has to be a proper one in halves, quarters and so on to 64ths, a decimal has only zeros after its sixth place, and inches after feet are under 12. A pitch of `1/4` is refused, since it could mean rise over span: write `0.25` or `1/4:12`.
 - A hip's shift that would round to nothing is given as `less than 1/32"`, with its direction. Only a hip between equal pitches is centered on the hip line.
@@ -51,7 +54,7 @@ Rules 1 to 8 hold with `--even-overhang` too, and all of them hold with `--equal
 - A jack has a heel just if its long edge crosses its own face's wall, however little of it is on the building. One whose long edge passes beyond the building's corner, or exactly through it, says `no seat` however long it is.
 - Each side of a hip has its `heel` and `corner to side, along wall` measured to the wall that it really crosses, which the row `wall crossed` names on all four hips. A side that goes exactly through the corner may name either.
 - A hip has one level seat, on the steeper face's plate. A line above its table names that plate, and says how much less to leave above the seat at the shallower side's heel. The whole line is left out if that rounds to nothing. A hip is listed however little wood that leaves, and the carpenter judges it from the figure.
-- A roof is also refused if a face reaches the peak at or outside its wall, or if any common or either side of a hip doesn't cross a wall before its top cut. A common has to cross with its whole thickness, and a top cut that's exactly over the wall's outside doesn't count. No explanation has a negative distance.
+- A roof is also refused if a face reaches the peak at or outside its wall, or if any common or either side of a hip doesn't cross a wall before its top cut. A common has to cross with its whole thickness. No explanation has a negative distance.
 - A refusal ends with a line that names `--even-overhang` just when the same roof could be framed without it.
 
 ### With `--equal-bays`

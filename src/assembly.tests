@@ -574,7 +574,6 @@ fn hip_crossing(roof: Roof, face: Face, neighbor: Face) -> F64 {
 // Checks that what a refusal says is so, since refusing every roof would pass the other checks.
 fn check_refusal(roof: Roof, reason: Impossible) {
   half_rafter = F64(roof.rafter_thickness) / 2.0
-  tie = if roof.even_overhang { 1e-9 } else { 0.0 }
   match reason {
     :rafters_overlap(thickness, spacing) => {
       expect (thickness, spacing) == (F64(roof.rafter_thickness), F64(roof.spacing))
@@ -583,7 +582,7 @@ fn check_refusal(roof: Roof, reason: Impossible) {
     :ridge_over_wall(face, run) => {
       expect is_close(height_in(roof, face, run), meeting_height(roof, face))
       expect is_close(meeting_height(roof, face), peak_of(roof))
-      expect 0.0 < run <= F64(roof.ridge_thickness) / 2.0 + tie
+      expect 0.0 < run <= F64(roof.ridge_thickness) / 2.0 + 1e-9
     }
     :peak_outside_wall(face, distance) =>
       expect distance >= 0.0 and is_close(height_in(roof, face, -distance), peak_of(roof))
@@ -591,11 +590,11 @@ fn check_refusal(roof: Roof, reason: Impossible) {
         | :hip_is_too_far_along(face, neighbor, common, needed) => {
       expect is_close(common, first_common(roof, face, neighbor))
       expect is_close(needed - half_rafter, hip_crossing(roof, face, neighbor))
-      expect 0.0 < common <= needed + tie and needed >= half_rafter
+      expect 0.0 < common <= needed and needed >= half_rafter
     }
     :common_misses_wall(face, neighbor, common, needed) => {
       expect is_close(common, first_common(roof, face, neighbor))
-      expect 0.0 < common <= needed + tie and needed == half_rafter
+      expect 0.0 < common <= needed and needed == half_rafter
     }
     :jack_misses_hip(face, neighbor) | :jack_is_crowded(face, neighbor) => {
       turn = slope_of(roof, neighbor).atan2(slope_of(roof, face))

@@ -3,7 +3,7 @@
 
 part proofs/framing
 
-import ./hip { Side, hair }
+import ./hip { Side, is_past }
 import ./hip_cuts { Place }
 import ./impossible { Impossible }
 import ./jacks { Jack }
@@ -172,18 +172,15 @@ fn Plan.plate(self, face: Face) -> Plate {
   }
 }
 
-// Round measurements can put a top cut exactly over a raised roof's wall, and floats a hair inside.
-fn Plan.least_bearing(self) -> F64 {
-  if @roof.has_raised_plates() { hair } else { 0.0 }
-}
-
 // Fails unless a face's first common is all on its wall, and clear of where the hip crosses that.
 fn Plan.check_corner(self, face: Face, neighbor: Face) {
   side = @place(face, neighbor).side
-  common = @first_common(face, neighbor)
+  center = @first_common(face, neighbor)
   needed = max(side.wall_crossing(), 0.0) + F64(@roof.rafter_thickness) / 2.0
-  if common > needed + @least_bearing() { return }
+  if is_past(center, needed) { return }
 
+  // If they're a hair apart, the explanation mustn't round this one up and the other down.
+  common = min(center, needed)
   if side.misses_own_wall() {
     fail Impossible.common_misses_wall(face, neighbor, common, needed)
   }
@@ -198,11 +195,11 @@ fn Plan.check_corner(self, face: Face, neighbor: Face) {
 // Fails unless every common and every side of a hip crosses a wall before its top cut.
 fn Plan.check_bearing(self) {
   for face in Face.all {
-    if @run(face) <= 0.0 { fail Impossible.peak_outside_wall(face, -@run(face)) }
+    if not is_past(@run(face), 0.0) { fail Impossible.peak_outside_wall(face, @run(face).abs()) }
   }
 
   for face in [@ridge.sides.0, @ridge.sides.1] {
-    if @run_to_board(face) <= @least_bearing() { fail Impossible.ridge_over_wall(face, @run(face)) }
+    if not is_past(@run_to_board(face), 0.0) { fail Impossible.ridge_over_wall(face, @run(face)) }
   }
 
   for face in Face.all {

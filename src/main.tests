@@ -540,3 +540,11 @@ test "a ridge board or a hip's top cut that's exactly at a wall is refused" with
       .contains(`13 commons: length 1/16", heel 1/16"`)
   })
 }
+
+// The common is centered just where it's needed, 3 9/32" from the corner.
+test "a refusal's figures agree with it when they're halfway between sixteenths" with scenarios {
+  with_tool(() => {
+    run = run_command("--length 20ft --width 8.75in --pitch 6 --west 8 --rafter 1-9/16 --hip 3-1/8")
+    expect run.stderr.contains(`centered 3 1/4" from their corner. It has to be more than 3 1/4"`)
+  })
+}
