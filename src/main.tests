@@ -548,3 +548,17 @@ test "a refusal's figures agree with it when they're halfway between sixteenths"
     expect run.stderr.contains(`centered 3 1/4" from their corner. It has to be more than 3 1/4"`)
   })
 }
+
+test "a jack may touch the next face's common, but not overlap it" with scenarios {
+  with_tool(() => {
+    for width in ["17ft", "18ft"] {
+      roof = "--length 24ft --width {width} --pitch 3.5 --east 12 --west 12 "
+        + "--spacing 6 --rafter 3.5 --ridge 2"
+      expect list_for("{roof} --hip 6.25").contains("jacks at the south-east corner")
+      for hip in ["6.24", "6.249999"] {
+        run = run_command("{roof} --hip {hip}")
+        expect run.exit_code == 1 and run.stderr.contains("longest jack would run into")
+      }
+    }
+  })
+}
