@@ -17,7 +17,8 @@ fn answer_for(reason: Impossible) -> Answer {
     :no_room_for_hip(face, neighbor, _, _)
       | :common_misses_wall(face, neighbor, _, _)
       | :hip_is_too_far_along(face, neighbor, _, _) => :no_corner(face, neighbor)
-    :jack_misses_hip(_, _) | :jack_is_crowded(_, _) => :listed  // The model has no jacks.
+    :jack_misses_hip(face, neighbor) | :jack_is_crowded(face, neighbor) =>
+      :jack_hits_common(face, neighbor)
     :only_on_raised_plates(cause) => answer_for(cause)
   }
 }
@@ -80,6 +81,7 @@ fn nudged(take roof: Roof, edge: Edge, more: Inches) -> Roof? {
       roof.length = try Dimension.of(roof.length + more)
       roof.width = try Dimension.of(roof.width + more)
     }
+    :jack_at_common | :jack_at_eave => roof.spacing = try Dimension.of(roof.spacing + more)
   }
 
   roof
@@ -94,12 +96,13 @@ fn moved_onto(roof: Roof, spot: Spot) -> Roof? {
   if Exact(moved).gap(spot) == 0.0 { moved } else { none }
 }
 
-// It has few rafters, to stay quick.
+// Its rafters don't overlap, and it has few of them, to stay quick.
 fn roof_on(edit rng: random.Rng, edge: Edge, even_overhang: Bool) -> Roof {
   loop {
     (face, neighbor) = exact.corners[rng.below(exact.corners.size)]
     spot = Spot { edge, face, neighbor }
     roof = moved_onto(divisible_roof(edit rng, spot, even_overhang), spot) else continue
+    if roof.spacing < roof.rafter_thickness { continue }
     if max(roof.length, roof.width) + roof.overhang * 2 < roof.spacing * 20 { return roof }
   }
 }
@@ -115,7 +118,7 @@ fn check_edge(roof: Roof, edge: Edge, step: Inches) -> Bool {
 
 // Each edge, with and without an even overhang. Only that can put the peak over a wall.
 const cases: List<(Edge, Bool)> = [(Edge.peak_at_wall, true)]
-  + [Edge.board_at_wall, :common_at_corner, :hip_at_wall].flat_map(
+  + [Edge.board_at_wall, :common_at_corner, :hip_at_wall, :jack_at_common].flat_map(
     edge => [false, true].map(even_overhang => (edge, even_overhang))
   )
 

@@ -11,15 +11,18 @@ pub type Edge =
   | board_at_wall
   | common_at_corner  // A face's first common has its side on the building's corner.
   | hip_at_wall       // A hip's side meets that common over the wall.
+  | jack_at_common    // A jack's long point touches the other face's common.
+  | jack_at_eave      // Its short point is on the eave.
 
-// An edge on one face, at its corner with `neighbor`.
-pub data Spot { edge: Edge, face: Face, neighbor: Face }
+// An edge on one face, at its corner with `neighbor`. Jacks are counted from the common.
+pub data Spot { edge: Edge, face: Face, neighbor: Face, jack: Int = 1 }
 
 pub type Answer =
   | rafters_overlap
   | no_peak(Face)
   | no_commons(Face)
   | no_corner(Face, Face)
+  | jack_hits_common(Face, Face)
   | listed
 
 // A roof is off an edge by under a ten-millionth of an inch, so it may get either answer.
@@ -88,6 +91,21 @@ fn Exact.common(self, face: Face, neighbor: Face) -> Integer {
   @run(neighbor).sub(divide(jut, 2))
 }
 
+// From the corner to a jack's short edge.
+fn Exact.short_edge(self, spot: Spot) -> Integer {
+  @common(spot.face, spot.neighbor).sub(@parts(@roof.spacing * spot.jack))
+}
+
+fn Exact.long_edge(self, spot: Spot) -> Integer {
+  @short_edge(spot).add(@parts(@roof.rafter_thickness))
+}
+
+fn Exact.overhang(self, face: Face) -> Integer {
+  if @roof.even_overhang { return @parts(@roof.overhang) }
+  least = Face.all.map(one => @pitch(one)).min() else panic("it has faces")
+  divide(@parts(@roof.overhang).mul_int(least), @pitch(face))
+}
+
 // How far a point is from the side of the hip, out into the face. It's `along` the wall from the
 // corner, and `inward` from the wall.
 fn Exact.past_hip(self, spot: Spot, along: Integer, inward: Integer) -> F64 {
@@ -104,18 +122,20 @@ fn Exact.past_hip(self, spot: Spot, along: Integer, inward: Integer) -> F64 {
 
 // How far the roof is from an edge, in inches and in plan. It's 0 just if it's exactly on it.
 pub fn Exact.gap(self, spot: Spot) -> F64 {
-  Spot { edge, face, neighbor } = spot
+  Spot { edge, face, neighbor, .. } = spot
   match edge {
     :peak_at_wall => @inches(@run(face))
     :board_at_wall => @inches(@run(face).sub(divide(@parts(@roof.ridge_thickness), 2)))
     :common_at_corner => @inches(@common(face, neighbor))
     :hip_at_wall => @past_hip(spot, @common(face, neighbor), @parts(0))
+    :jack_at_common => @past_hip(spot, @long_edge(spot), @common(neighbor, face))
+    :jack_at_eave => @past_hip(spot, @short_edge(spot), @overhang(face).neg())
   }
 }
 
 // Whether the gap is more than 0. Fails with `TooClose`.
-fn Exact.is_past(self, edge: Edge, face: Face, neighbor: Face) -> Bool {
-  gap = @gap(Spot { edge, face, neighbor })
+fn Exact.is_past(self, edge: Edge, face: Face, neighbor: Face, jack: Int = 1) -> Bool {
+  gap = @gap(Spot { edge, face, neighbor, jack })
   if 0.0 < gap.abs() < 1e-7 { fail TooClose {} }
   gap > 0.0
 }
@@ -140,6 +160,12 @@ pub fn Exact.answer(self) -> Answer {
   for (face, neighbor) in corners {
     for edge in [Edge.common_at_corner, :hip_at_wall] {
       if not @is_past(edge, face, neighbor) { return :no_corner(face, neighbor) }
+    }
+  }
+
+  for (face, neighbor) in corners {
+    if @is_past(:jack_at_eave, face, neighbor) and @is_past(:jack_at_common, face, neighbor) {
+      return :jack_hits_common(face, neighbor)
     }
   }
 
