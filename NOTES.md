@@ -39,6 +39,7 @@ Rules 1 to 8 hold with `--even-overhang` too, and all of them hold with `--equal
 - The timbers' depth isn't asked for. So the list gives each birdsmouth's heel mark but not its seat, and the carpenter judges from the `Set` lines whether a common bears on the ridge board.
 - A roof is refused if its rafters are thicker than their spacing, the ridge board reaches a wall, a hip can't cross the wall before it meets a common, or even one jack would hit a common before the hip. That last is put down to the pitches if the jack's face is more than twice as steep as the other, and otherwise to the close spacing.
 - A top cut that's exactly over the wall's outside hasn't crossed it. That roof is refused for the same reason as a slightly narrower one.
+- A jack's long point may touch the other face's common.
 - A length that's exactly halfway between two sixteenths may be rounded either way. Angles are printed to a tenth of a degree.
 - A fraction has to be a proper one in halves, quarters and so on to 64ths, a decimal has only zeros after its sixth place, and inches after feet are under 12. A pitch of `1/4` is refused, since it could mean rise over span: write `0.25` or `1/4:12`.
 - A hip's shift that would round to nothing is given as `less than 1/32"`, with its direction. Only a hip between equal pitches is centered on the hip line.

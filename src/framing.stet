@@ -217,7 +217,7 @@ fn Plan.corner_jacks(self, face: Face, neighbor: Face) -> CornerJacks {
   Place { side, other_stop, .. } = @place(face, neighbor)
   row = jacks.Row { side, thickness: F64(@roof.rafter_thickness), overhang: @overhang(face) }
   laid_out = row.jacks(@first_common(face, neighbor), F64(@roof.spacing))
-  if laid_out.any(jack => side.run_at(jack.center + row.thickness / 2.0) > other_stop) {
+  if laid_out.any(jack => is_past(side.run_at(jack.center + row.thickness / 2.0), other_stop)) {
     // Between milder pitches, this takes a spacing that's under twice the rafters' thickness.
     is_much_steeper = @roof.pitch(face) > @roof.pitch(neighbor) * 2
     if is_much_steeper { fail Impossible.jack_misses_hip(face, neighbor) }
@@ -271,7 +271,7 @@ spec fn is_for_its_corner(roof: Roof, hip: Hip) -> Bool {
 }
 
 // Whether `row` is a full row of the roof's rafters against its corner's hip, and none of them
-// reaches the common on the other face.
+// runs more than a billionth of an inch into the common on the other face.
 spec fn Plan.is_sound_row(self, face: Face, overhang: F64, row: CornerJacks) -> Bool {
   side = side_between(@roof, face, row.neighbor)
   thickness = F64(@roof.rafter_thickness)
@@ -284,7 +284,7 @@ spec fn Plan.is_sound_row(self, face: Face, overhang: F64, row: CornerJacks) -> 
   )
     and not any jack in row.jacks {
       side.run_at(jack.center + thickness / 2.0)
-        > @first_common(row.neighbor, face) - thickness / 2.0
+        > @first_common(row.neighbor, face) - thickness / 2.0 + 1e-9
     }
 }
 
