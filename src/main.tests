@@ -562,3 +562,13 @@ test "a jack may touch the next face's common, but not overlap it" with scenario
     }
   })
 }
+
+test "a jack's short point has to be above the eave, by however little" with scenarios {
+  with_tool(() => {
+    roof = "--length 18ft10 --width 14ft10 --pitch 3 --east 4 --west 4"
+    for (hip, scraps) in [("2.5", 0), ("2.499999", 4)] {
+      rows = list_for("{roof} --hip {hip}").lines().map(line => line.words().list().join(" "))
+      expect rows.count(row => row == `2 3/4" 2 1/16" 0" 2 1/16"`) == scraps
+    }
+  })
+}
