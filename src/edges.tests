@@ -3,8 +3,8 @@
 
 import random
 import ./assembly { draw, try_to_build, wild_roof }
-import ./exact { Answer, Edge, Exact, Spot, TooClose }
-import ./framing { frame }
+import ./exact { Answer, Corner, Edge, Exact, Spot, TooClose }
+import ./framing { Framing, frame }
 import ./impossible { Impossible }
 import ./measure { Dimension, Inches }
 import ./roof { Face, Pitches, Roof }
@@ -23,9 +23,15 @@ fn answer_for(reason: Impossible) -> Answer {
   }
 }
 
+fn corner_given(framing: Framing, face: Face, neighbor: Face) -> Corner {
+  rows = framing.faces[Int(face)].corners
+  row = rows.first_where(row => row.neighbor == neighbor) else panic("each corner has a row")
+  Corner { jacks: row.jacks.size }
+}
+
 fn answer_given(roof: Roof) -> Answer {
-  _ = frame(roof) catch reason { return answer_for(reason) }
-  :listed
+  framing = frame(roof) catch reason { return answer_for(reason) }
+  :listed(exact.corners.map(((face, neighbor)) => corner_given(framing, face, neighbor)))
 }
 
 fn checked_answer(roof: Roof) -> Answer {
@@ -100,7 +106,8 @@ fn moved_onto(roof: Roof, spot: Spot) -> Roof? {
 fn roof_on(edit rng: random.Rng, edge: Edge, even_overhang: Bool) -> Roof {
   loop {
     (face, neighbor) = exact.corners[rng.below(exact.corners.size)]
-    spot = Spot { edge, face, neighbor }
+    jack = if edge == :jack_at_common { 1 } else { 1 + rng.below(6) }
+    spot = Spot { edge, face, neighbor, jack }
     roof = moved_onto(divisible_roof(edit rng, spot, even_overhang), spot) else continue
     if roof.spacing < roof.rafter_thickness { continue }
     if max(roof.length, roof.width) + roof.overhang * 2 < roof.spacing * 20 { return roof }
@@ -116,14 +123,11 @@ fn check_edge(roof: Roof, edge: Edge, step: Inches) -> Bool {
   beside.any(answer => answer != on_it)
 }
 
-// Each edge, with and without an even overhang. Only that can put the peak over a wall.
-const cases: List<(Edge, Bool)> = [(Edge.peak_at_wall, true)]
-  + [Edge.board_at_wall, :common_at_corner, :hip_at_wall, :jack_at_common].flat_map(
-    edge => [false, true].map(even_overhang => (edge, even_overhang))
-  )
-
 test "a roof that's exactly on a rule's edge, or just beside it, gets that rule's answer" {
-  (edge, even_overhang) = each(cases)
+  edge = each(Edge.all)
+
+  // Only an even overhang can put the peak over a wall.
+  even_overhang = edge == :peak_at_wall or each(false, true)
   var rng = random.new(1), decided = 0
   for _ in 0..200 {
     roof = roof_on(edit rng, edge, even_overhang)

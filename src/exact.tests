@@ -17,13 +17,16 @@ pub type Edge =
 // An edge on one face, at its corner with `neighbor`. Jacks are counted from the common.
 pub data Spot { edge: Edge, face: Face, neighbor: Face, jack: Int = 1 }
 
+// What's listed for one face, at one of its corners.
+pub data Corner { jacks: Int }
+
 pub type Answer =
   | rafters_overlap
   | no_peak(Face)
   | no_commons(Face)
   | no_corner(Face, Face)
   | jack_hits_common(Face, Face)
-  | listed
+  | listed(List<Corner>)  // in the order of `corners`
 
 // A roof is off an edge by under a ten-millionth of an inch, so it may get either answer.
 pub type TooClose {}
@@ -140,6 +143,12 @@ fn Exact.is_past(self, edge: Edge, face: Face, neighbor: Face, jack: Int = 1) ->
   gap > 0.0
 }
 
+fn Exact.corner(self, face: Face, neighbor: Face) -> Corner {
+  var jacks = 0
+  while @is_past(:jack_at_eave, face, neighbor, jacks + 1) { jacks += 1 }
+  Corner { jacks }
+}
+
 // Each face, with each of its neighbors.
 pub const corners: List<(Face, Face)> = Face.all.flat_map(face => {
   [neighbors(face).0, neighbors(face).1].map(neighbor => (face, neighbor))
@@ -169,5 +178,5 @@ pub fn Exact.answer(self) -> Answer {
     }
   }
 
-  :listed
+  :listed(corners.map(((face, neighbor)) => @corner(face, neighbor)))
 }
