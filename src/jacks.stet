@@ -2,7 +2,7 @@
 
 part proofs/jacks
 
-import ./hip { Side, Thickness, hair }
+import ./hip { Side, Thickness, is_past }
 import ./saw
 
 // A plan distance along a wall from its corner. It's negative beyond the corner, in the overhang.
@@ -34,8 +34,13 @@ fn Row.jack_at(self, center: Position) -> Jack {
     center,
     long: (long_run + @overhang) * per_run,
     short: (short_run + @overhang) * per_run,
-    heel: if long_run > 0.0 and long_edge > hair { long_run * per_run } else { none },
+    heel: if long_run > 0.0 and is_past(long_edge, 0.0) { long_run * per_run } else { none },
   }
+}
+
+// Whether a jack at `center` has its short point above the eave.
+fn Row.has_room_at(self, center: Position) -> Bool {
+  is_past(@side.run_at(center - @thickness / 2.0) + @overhang, 0.0)
 }
 
 // Lays jacks out from the common rafter at `common` toward the corner, for as long as they meet the
@@ -59,7 +64,7 @@ pub fn Row.jacks(self, common: Position, spacing: Thickness) -> List<Jack> {
     proof a_jack_fits(self, jack.center)
     proof a_heel_has_a_plate(self, jack.center)
     proof no_room_without_wood(self, jack.center, last_center(jacks, common) - spacing)
-    if jack.short <= 0.0 { return jacks }
+    if not @has_room_at(jack.center) { return jacks }
     jacks.push(jack)
   }
 }
