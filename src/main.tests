@@ -572,3 +572,25 @@ test "a jack's short point has to be above the eave, by however little" with sce
     }
   })
 }
+
+test "a jack whose long point is exactly over the wall's outside has no seat" with scenarios {
+  with_tool(() => {
+    for pitches in ["--pitch 6 --west 8", "--pitch 9 --west 12"] {
+      for (hip, heel) in [("2.5", " no seat"), ("2.499999", ` 0"`)] {
+        list = list_for("--length 20ft --width 14ft6 {pitches} --overhang 12 --hip {hip}")
+        expect list.lines().first_where(line => line.trim().starts_with(`1 1/4"`)) is some(row)
+          and row.ends_with(heel)
+      }
+    }
+  })
+}
+
+test "a hip whose side just reaches its own common has two cuts, at any width" with scenarios {
+  with_tool(() => {
+    for width in ["11ft", "12ft"] {
+      roof = "--length 24ft --width {width} --pitch 3 --east 4 --west 4 --rafter 3.6"
+      expect list_for("{roof} --hip 1").count("Its top is two cuts") == 4
+      expect list_for("{roof} --hip 0.999999").count("Its top is one cut") == 4
+    }
+  })
+}
