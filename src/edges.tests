@@ -26,7 +26,15 @@ fn answer_for(reason: Impossible) -> Answer {
 fn corner_given(framing: Framing, face: Face, neighbor: Face) -> Corner {
   rows = framing.faces[Int(face)].corners
   row = rows.first_where(row => row.neighbor == neighbor) else panic("each corner has a row")
-  Corner { jacks: row.jacks.size }
+  hip = framing.hips.first_where(
+    hip => [(face, neighbor), (neighbor, face)].has((hip.face, hip.neighbor))
+  ) else panic("each corner has a hip")
+  place = if hip.face == face { hip.place } else { hip.place.opposite() }
+  Corner {
+    jacks: row.jacks.size,
+    heels: row.jacks.count(jack => jack.heel is not none),
+    hip_misses_common: place.misses_own_common(),
+  }
 }
 
 fn answer_given(roof: Roof) -> Answer {
@@ -87,7 +95,9 @@ fn nudged(take roof: Roof, edge: Edge, more: Inches) -> Roof? {
       roof.length = try Dimension.of(roof.length + more)
       roof.width = try Dimension.of(roof.width + more)
     }
-    :jack_at_common | :jack_at_eave => roof.spacing = try Dimension.of(roof.spacing + more)
+    :jack_at_common | :jack_at_eave | :jack_at_wall | :jack_at_corner =>
+      roof.spacing = try Dimension.of(roof.spacing + more)
+    :hip_at_commons => roof.hip_thickness = try Dimension.of(roof.hip_thickness + more)
   }
 
   roof
@@ -135,4 +145,9 @@ test "a roof that's exactly on a rule's edge, or just beside it, gets that rule'
   }
 
   expect decided >= 20
+}
+
+test "a wild roof gets the exact model's answer" (seed: u64, even_overhang: Bool) {
+  var rng = random.new(seed)
+  _ = checked_answer(Roof { ..wild_roof(edit rng), even_overhang })
 }

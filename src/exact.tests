@@ -13,12 +13,15 @@ pub type Edge =
   | hip_at_wall       // A hip's side meets that common over the wall.
   | jack_at_common    // A jack's long point touches the other face's common.
   | jack_at_eave      // Its short point is on the eave.
+  | jack_at_wall      // Its long point is over the wall.
+  | jack_at_corner    // Its long edge goes through the building's corner.
+  | hip_at_commons    // A hip's side goes into the corner between the two faces' commons.
 
 // An edge on one face, at its corner with `neighbor`. Jacks are counted from the common.
 pub data Spot { edge: Edge, face: Face, neighbor: Face, jack: Int = 1 }
 
 // What's listed for one face, at one of its corners.
-pub data Corner { jacks: Int }
+pub data Corner { jacks: Int, heels: Int, hip_misses_common: Bool }
 
 pub type Answer =
   | rafters_overlap
@@ -133,6 +136,9 @@ pub fn Exact.gap(self, spot: Spot) -> F64 {
     :hip_at_wall => @past_hip(spot, @common(face, neighbor), @parts(0))
     :jack_at_common => @past_hip(spot, @long_edge(spot), @common(neighbor, face))
     :jack_at_eave => @past_hip(spot, @short_edge(spot), @overhang(face).neg())
+    :jack_at_wall => @past_hip(spot, @long_edge(spot), @parts(0))
+    :jack_at_corner => @inches(@long_edge(spot))
+    :hip_at_commons => @past_hip(spot, @common(face, neighbor), @common(neighbor, face))
   }
 }
 
@@ -144,9 +150,15 @@ fn Exact.is_past(self, edge: Edge, face: Face, neighbor: Face, jack: Int = 1) ->
 }
 
 fn Exact.corner(self, face: Face, neighbor: Face) -> Corner {
-  var jacks = 0
-  while @is_past(:jack_at_eave, face, neighbor, jacks + 1) { jacks += 1 }
-  Corner { jacks }
+  var jacks = 0, heels = 0
+  while @is_past(:jack_at_eave, face, neighbor, jacks + 1) {
+    jacks += 1
+    if [Edge.jack_at_wall, :jack_at_corner].all(edge => @is_past(edge, face, neighbor, jacks)) {
+      heels += 1
+    }
+  }
+
+  Corner { jacks, heels, hip_misses_common: @is_past(:hip_at_commons, face, neighbor) }
 }
 
 // Each face, with each of its neighbors.
