@@ -427,8 +427,8 @@ fn check_plate_end(roof: Roof, sheet: Sheet, side: ListedSide, raised: Face, jac
   (mark, inward) = mark_of(side, raised)  // `check_seat` finds the plate's own mark here too.
   slant = if sheet.cuts_plates_to_hips { 1.0 / side.edge.tail.bevel.tan() } else { 0.0 }
 
-  // The plate's width isn't asked for, so this one is wide enough to reach any jack.
-  width = F64(roof.wall_length(side.face))
+  // The plate's width isn't asked for, so this one goes as far in as the hip does.
+  width = inward + side.edge.heel * side.edge.tail.miter.cos() * side.edge.tail.bevel.sin()
   inside = mark + (width - inward) * slant
   plate = [
     (mark, 0.0),
