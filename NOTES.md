@@ -28,9 +28,9 @@ Rules 1 to 8 hold with `--even-overhang` too, and all of them hold with `--equal
 - Unless `--equal-bays` spreads them, commons are spaced from the ridge's west or south end, and the short bay comes last. One that would overlap the last common stands against it. If there's no room even for that, it's left out, which is the one exception to rule 4 and takes a spacing under twice the rafters' thickness.
 - A ridge that's shorter than a rafter is thick has one common on each side, in its middle.
 - Each end face has one common, in line with the ridge. Jacks are spaced from the nearest common toward the corner, so those on the two sides of an unequal hip don't pair up.
-- Jacks carry on into the overhang for as long as their short point is above the eave, however small they get, since leaving a scrap out would widen a bay. One whose short point is exactly on the eave is left out, and one that's above it stays even if it rounds to 0". One whose long point doesn't reach the wall is marked "no seat".
+- Jacks carry on into the overhang for as long as their short point is above the eave, however small they get, since leaving a scrap out would widen a bay. One whose short point is exactly on the eave is left out, and one that's above it stays even if it rounds to 0". One whose long point doesn't reach the wall, or is exactly over its outside, is marked "no seat".
 - Commons have a plain plumb cut.
-- A hip's top bears between two commons. When the pitches differ enough, its whole top lands on one common, and gets one cut in place of two.
+- A hip's top bears between two commons. When the pitches differ enough, its whole top lands on one common, and gets one cut in place of two. A side that goes exactly into the corner between the commons still reaches its own, so that hip has two.
 - If the ridge board is thicker than the rafters, a hip's top may land partly or wholly on the board's end. The list still names the common, whose side is flush with that end.
 - The section AT THE RIDGE comes between the last hip and the key, on every roof. It has a `Set` line for each face, in the order north, east, south, west. That gives the plumb distance from the ridge board's top, before any trimming, to the common's top edge at its top cut. It says `flush with` if that rounds to nothing, and `commons` if the face has more than one.
 - Then there's a `Trim` line for the ridge board, or a face's common, and each face that it stands above. The amount is plumb, at the corner that stands furthest above that face, and one that rounds to nothing gets no line. It always says `common`, and means the one nearest that face.

@@ -4,6 +4,7 @@
 import random
 import ./assembly { draw, try_to_build, wild_roof }
 import ./exact { Answer, Corner, Edge, Exact, Spot, TooClose }
+import ./examples { plain_roof }
 import ./framing { Framing, frame }
 import ./impossible { Impossible }
 import ./measure { Dimension, Inches }
@@ -124,30 +125,43 @@ fn roof_on(edit rng: random.Rng, edge: Edge, even_overhang: Bool) -> Roof {
   }
 }
 
-// Checks a roof that's on an edge, and the two that are `step` to either side. Returns whether the
-// edge decided their answers, which it doesn't if they're refused for something else.
-fn check_edge(roof: Roof, edge: Edge, step: Inches) -> Bool {
+// Checks a roof that's on an edge, and the two that are a millionth to either side. Returns whether
+// the edge decided their answers, which it doesn't if they're refused for something else.
+fn check_edge(roof: Roof, edge: Edge) -> Bool {
   on_it = checked_answer(roof)
   _ = try_to_build(roof)
-  beside = [step, -step].filter_map(more => nudged(roof, edge, more)).map(checked_answer)
+  beside =
+    [Inches(0.000001), -0.000001].filter_map(more => nudged(roof, edge, more)).map(checked_answer)
   beside.any(answer => answer != on_it)
 }
 
 test "a roof that's exactly on a rule's edge, or just beside it, gets that rule's answer" {
   edge = each(Edge.all)
 
-  // Only an even overhang can put the peak over a wall.
-  even_overhang = edge == :peak_at_wall or each(false, true)
+  // Only an even overhang can put the peak over a wall, or take a jack past the corner.
+  even_overhang = edge is :peak_at_wall | :jack_at_corner or each(false, true)
   var rng = random.new(1), decided = 0
-  for _ in 0..200 {
+  while decided < 60 {
     roof = roof_on(edit rng, edge, even_overhang)
-    if check_edge(roof, edge, step: 0.000001) { decided += 1 }
+    if check_edge(roof, edge) { decided += 1 }
   }
-
-  expect decided >= 20
 }
 
 test "a wild roof gets the exact model's answer" (seed: u64, even_overhang: Bool) {
   var rng = random.new(seed)
   _ = checked_answer(Roof { ..wild_roof(edit rng), even_overhang })
+}
+
+// The north side of each hip goes exactly into the corner between the commons. Along the north
+// common, a float's error is 794 times what it is along the wall.
+test "an edge is found between the most unequal pitches and the thickest rafters" {
+  roof = Roof {
+    ..plain_roof(9875.801112, 10_539.01608, sides: 0.300321, ends: 238.60494),
+    spacing: 10_000,
+    rafter_thickness: 9872.4372,
+    hip_thickness: 1.262461,
+  }
+
+  expect Exact(roof).gap(Spot { edge: :hip_at_commons, face: :north, neighbor: :east }) == 0.0
+  expect check_edge(roof, :hip_at_commons)
 }

@@ -10,7 +10,7 @@ pub type Thickness = F64 where 0.06 <= it <= 12_000.0
 pub type Step = F64 where -240_001.0 <= it <= 240_001.0
 
 // Two marks that are this close in plan are the same, whichever way their floats were rounded.
-pub const hair = 1e-9
+const hair = 1e-9
 
 // Whether one plan distance is really more than another. Round measurements can make the two
 // exactly equal, and `>` would then go by how their floats were rounded.

@@ -1,7 +1,7 @@
 // The lengths and end cuts of a hip. Its top fits into the corner between two common rafters, one
 // on each face, and its tail is cut to both eave lines. Lengths are in inches, along the top.
 
-import ./hip { Side }
+import ./hip { Side, is_past }
 import ./saw
 
 // Where a hip stands, as it's seen from one of its faces.
@@ -31,7 +31,10 @@ pub data Edge {
 
 // When the pitches differ enough, the whole end of the hip lands on one common. Then the side
 // that's further from that common doesn't reach its own, and one cut goes right through the timber.
-pub fn Place.misses_own_common(self) -> Bool { @side.run_at(@stop) > @other_stop }
+pub fn Place.misses_own_common(self) -> Bool {
+  // Very unequal pitches magnify the floats' error along one of the commons, so it's asked of both.
+  is_past(@side.run_at(@stop), @other_stop) and is_past(@stop, @reach())
+}
 
 // The length of hip that rises by `rise`.
 fn Place.length_for(self, rise: F64) -> F64 {

@@ -30,11 +30,12 @@ fn Row.jack_at(self, center: Position) -> Jack {
   long_edge = center + @thickness / 2.0
   long_run = @side.run_at(long_edge)
   short_run = @side.run_at(center - @thickness / 2.0)
+  crosses_wall = is_past(long_run, 0.0) and is_past(long_edge, 0.0)
   Jack {
     center,
     long: (long_run + @overhang) * per_run,
     short: (short_run + @overhang) * per_run,
-    heel: if long_run > 0.0 and is_past(long_edge, 0.0) { long_run * per_run } else { none },
+    heel: if crosses_wall { long_run * per_run } else { none },
   }
 }
 
