@@ -405,6 +405,9 @@ test "--even-overhang takes no value, and is only given once" with scenarios {
   })
 }
 
+const overhang_advice: Text = "It could be framed with a shorter --overhang, or without "
+  + "--even-overhang, so that only the steeper faces get less.\n"
+
 table RefusedRaised | arguments: Str | reason: Str | advice: Str {
   outside           | "--width 6ft --pitch 4 --east 12"
     | `The east face reaches the peak 4" outside its wall, so its rafters have nothing to sit on.`
@@ -431,6 +434,16 @@ test "a refusal names --even-overhang if the roof could be framed without it" wi
           + "It could be framed without --even-overhang, with less overhang on the steeper faces.\n",
       }
     }
+  })
+}
+
+test "a refusal suggests a shorter overhang, even if it blames something else" with scenarios {
+  with_tool(() => {
+    roof = "--length 4ft6 --width 24ft --north 12 --east 12 --south 8 --west 3 "
+      + "--spacing 24 --rafter 3.5 --hip 3.5 --even-overhang"
+    run = run_command("{roof} --overhang 16")
+    expect run.exit_code == 1 and run.stderr.ends_with("--hip or --rafter.\n{overhang_advice}")
+    expect run_command("{roof} --overhang 10").exit_code == 0
   })
 }
 
