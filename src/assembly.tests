@@ -625,15 +625,26 @@ fn can_be_framed(roof: Roof) -> Bool {
   true
 }
 
+fn can_be_framed_with_less_overhang(take roof: Roof) -> Bool {
+  while roof.overhang > 0 {
+    roof.overhang = roof.overhang.div(2, :floor)
+    if can_be_framed(roof) { return true }
+  }
+
+  false
+}
+
 // Checks that an explanation is true as a carpenter reads it, from its words and rounded figures.
 fn check_explanation(roof: Roof, explanation: Str) {
   var lines = explanation.lines()
   if can_be_framed(Roof { ..roof, even_overhang: false }) {
+    expect can_be_framed_with_less_overhang(roof)
     expect lines.pop() is some(last)
-      and last.starts_with("It could be framed without --even-overhang")
+      and last.starts_with("It could be framed with a shorter --overhang")
+      and last.contains("without --even-overhang")
   }
 
-  expect not lines.any(line => line.contains("--even-overhang"))
+  expect not lines.any(line => line.contains("--even-overhang") or line.contains("could be framed"))
   [sentence, advice] = lines else panic("it's a cause and some advice")
   [(cause, blanks)] = Cause.all.filter_map(
     cause => some((cause, try blanks_in(sentence, cause.pattern)))
