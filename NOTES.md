@@ -1,7 +1,7 @@
 # Notes
 
 ## Open questions about the spec
-None.
+- **Should `Shorten --overhang` be left out of a refusal's advice when that alone won't frame the roof?** `--length 30ft --width 20ft --pitch 1 --east 24 --overhang 24 --even-overhang` gets that advice. A shorter overhang does mend the fault that's named, but the roof is then refused for a jack. The advice stays, and rule 15 is taken to be about the line `It could be framed with a shorter --overhang`.
 
 ## Rules that must always hold
 1. A hip's two beveled edges stand at the same height, and its bevels lie flush with both faces.
@@ -18,6 +18,7 @@ None.
 12. `--equal-bays` moves no timber but the commons between the ridge's first and last.
 13. A roof that's exactly on a rule's edge gets that rule's answer, whatever its size, whichever way it faces, and with or without `--even-overhang`.
 14. Every common and every side of a hip that's listed crosses a wall before its top cut.
+15. When a refusal says that a shorter overhang would frame the roof, some shorter overhang does.
 
 Rules 1 to 8 hold with `--even-overhang` too, and all of them hold with `--equal-bays`.
 
@@ -56,7 +57,7 @@ Rules 1 to 8 hold with `--even-overhang` too, and all of them hold with `--equal
 - Each side of a hip has its `heel` and `corner to side, along wall` measured to the wall that it really crosses, which the row `wall crossed` names on all four hips. A side that goes exactly through the corner may name either.
 - A hip has one level seat, on the steeper face's plate. A line above its table names that plate, and says how much less to leave above the seat at the shallower side's heel. The whole line is left out if that rounds to nothing. A hip is listed however little wood that leaves, and the carpenter judges it from the figure.
 - A roof is also refused if a face reaches the peak at or outside its wall, or if any common or either side of a hip doesn't cross a wall before its top cut. A common has to cross with its whole thickness. No explanation has a negative distance.
-- A refusal ends with a line that names `--even-overhang` just when the same roof could be framed without it.
+- A refusal ends with a line that names `--even-overhang` just when the same roof could be framed without it. That line also says that a shorter `--overhang` would frame it, which may have to be 0.
 
 ### With `--equal-bays`
 - The option takes no value, and works with or without `--even-overhang`. It never changes whether a roof is refused, or why.

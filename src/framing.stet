@@ -343,6 +343,8 @@ fn fit_together(roof: Roof) -> Framing {
   }
 }
 
+// If so, it fits with a shorter even overhang too. With none, its plates are level, and all that
+// changes on level plates is that it may lose some jacks.
 fn fits_on_level_plates(roof: Roof) -> Bool {
   _ = fit_together(Roof { ..roof, even_overhang: false }) catch _ { return false }
   true

@@ -58,6 +58,7 @@ pub fn Impossible.explanation(self) -> Text {
         + "the {neighbor.name} face's common before it met the hip.\n"
         + "Widen --spacing, or use a thinner --rafter."
     :only_on_raised_plates(cause) => "{cause.explanation()}\n"
-      + "It could be framed without --even-overhang, with less overhang on the steeper faces."
+      + "It could be framed with a shorter --overhang, or without --even-overhang, so that only "
+      + "the steeper faces get less."
   }
 }

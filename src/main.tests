@@ -431,7 +431,7 @@ test "a refusal names --even-overhang if the roof could be framed without it" wi
       expect run_command("{level} --even-overhang") == CommandResult {
         exit_code: 1,
         stderr: "hiproof: this roof can't be framed.\n{roof.reason}\n{roof.advice}\n"
-          + "It could be framed without --even-overhang, with less overhang on the steeper faces.\n",
+          + overhang_advice,
       }
     }
   })
