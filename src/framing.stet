@@ -174,6 +174,8 @@ fn Plan.plate(self, face: Face) -> Plate {
 
 // Fails unless a face's first common is all on its wall, and clear of where the hip crosses that.
 fn Plan.check_corner(self, face: Face, neighbor: Face) {
+  claim if succeeds { @has_room_at(face, neighbor) }
+
   side = @place(face, neighbor).side
   center = @first_common(face, neighbor)
   needed = max(side.wall_crossing(), 0.0) + F64(@roof.rafter_thickness) / 2.0
@@ -194,6 +196,10 @@ fn Plan.check_corner(self, face: Face, neighbor: Face) {
 
 // Fails unless every common and every side of a hip crosses a wall before its top cut.
 fn Plan.check_bearing(self) {
+  claim if succeeds {
+    every face: Face { @crosses_its_walls(face) }
+  }
+
   for face in Face.all {
     if not is_past(@run(face), 0.0) { fail Impossible.peak_outside_wall(face, @run(face).abs()) }
   }
@@ -288,6 +294,19 @@ spec fn Plan.is_sound_row(self, face: Face, overhang: F64, row: CornerJacks) -> 
     }
 }
 
+// Whether all of a face's first common is further along the wall than the corner and the hip's side
+// are, by more than their floats could be out.
+spec fn Plan.has_room_at(self, face: Face, neighbor: Face) -> Bool {
+  crossing = side_between(@roof, face, neighbor).wall_crossing()
+  @first_common(face, neighbor) > max(crossing, 0.0) + F64(@roof.rafter_thickness) / 2.0 + 1e-9
+}
+
+spec fn Plan.crosses_its_walls(self, face: Face) -> Bool {
+  @has_room_at(face, neighbors(face).0)
+    and @has_room_at(face, neighbors(face).1)
+    and (not @ridge.is_side(face) or @run(face) - F64(@roof.ridge_thickness) / 2.0 > 1e-9)
+}
+
 // Whether a face falls from its plate to an eave that's `eave_drop` below the lowest walls, and has
 // the overhang that was typed if that's to be even.
 spec fn has_level_eave(roof: Roof, eave_drop: F64, framed: FaceFraming) -> Bool {
@@ -371,6 +390,11 @@ pub fn frame(roof: Roof) -> Framing {
             Plan { roof, ridge: result.ridge }.is_sound_row(framed.face, framed.overhang, row)
           }
       }
+  }
+
+  // The ridge board is inside the walls, and each hip crosses them before it meets a common.
+  claim if succeeds {
+    every face: Face { Plan { roof, ridge: result.ridge }.crosses_its_walls(face) }
   }
 
   // The eaves are level all round, and no jack has a heel beyond the end of its plate.
