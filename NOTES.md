@@ -2,6 +2,7 @@
 
 ## Open questions about the spec
 - **Should `Shorten --overhang` be left out of a refusal's advice when that alone won't frame the roof?** `--length 30ft --width 20ft --pitch 1 --east 24 --overhang 24 --even-overhang` gets that advice. A shorter overhang does mend the fault that's named, but the roof is then refused for a jack. The advice stays, and rule 15 is taken to be about the line `It could be framed with a shorter --overhang`.
+- **Are these the right answers on two edges that the owner hasn't ruled on?** A jack whose long point is exactly over the wall's outside has `no seat`, and not a heel of 0". A hip whose side goes exactly into the corner between two commons has two cuts, though one of them takes nothing off. The timber fits either way.
 
 ## Rules that must always hold
 1. A hip's two beveled edges stand at the same height, and its bevels lie flush with both faces.

@@ -47,7 +47,7 @@ With `--even-overhang`, the hip lines start at the eaves' corners, so a hip betw
 
 Check that this leaves enough wood, since the program doesn't know the timbers' depth. A plate's marks are at the outside of the wall. Beside a shallower face, cut its end flush with the hip's side on that face, since a square end can block the jacks there.
 
-A long overhang can keep a common or a hip from reaching its wall. That roof is refused, and the explanation says if it could be framed without the option.
+A long overhang can keep a common or a hip from reaching its wall. That roof is refused, and the explanation says if it could be framed without the option. If so, a shorter overhang would do too, and it says that as well.
 
 ### Equal bays along the ridge
 With `--equal-bays`, the commons between the ridge's first and last are spread so that there's no short bay. Nothing else moves, and the jacks stay on `--spacing`. For `--length 20ft --width 14ft --pitch 6 --east 10 --west 10`, the summary says:
@@ -57,6 +57,19 @@ With `--equal-bays`, the commons between the ridge's first and last are spread s
 
 The bays are as near to `--spacing` as they can be without being wider. If that line is missing, the list is as it is without the option. Either the ridge is no longer than the spacing, or the rafters are so close that spreading them would make them overlap.
 
+### Exactly on an edge
+Round measurements can put a roof exactly on a rule's edge. It then gets the same answer at any size, and whichever way it faces:
+
+| On the edge | Answer |
+|-|-|
+| A common's top cut, or a hip's on either side, is over the wall's outside | The roof is refused, as a slightly narrower one is |
+| A jack's long point touches the next face's common | The roof is listed |
+| A jack's short point is on the eave | The jack is left out |
+| A jack's long point is over the wall's outside, or its long edge goes through the corner | It has `no seat` |
+| A hip's side goes into the corner between two commons | Its top is two cuts |
+
+A gap or overlap of under a ten-millionth of an inch may count as exactly on the edge. A length that's halfway between two sixteenths may be rounded either way.
+
 ## What's proved
 The numbers are those of the rules in NOTES.md. Lengths are proved before rounding, to a millionth of an inch or better unless the table says otherwise.
 
@@ -65,7 +78,7 @@ The numbers are those of the rules in NOTES.md. Lengths are proved before roundi
 | 1. Hips lie flush | Each corner has a hip, worked out for its two faces and the thickness that you gave. The shift puts its two edges at the same height. Each bevel's two marks lie in its face, and the two bevels meet. | The bevels' angles in degrees. |
 | 2. Jacks fit | Every jack's long and short points touch the side of the shifted hip, to a thousandth of an inch in plan. | Its saw angles and its heel mark. |
 | 3. Rounding comes last | A length is written as the nearest sixteenth. Each jack is worked out from its own place on the wall, so no error builds up along a row. | A shift of `less than 1/32"`. |
-| 4. No overlaps or wide bays | Jacks stand on the spacing from the nearest common toward each corner, until another wouldn't clear the hip. The layout of the commons along the ridge has no overlap, and no bay wider than the spacing unless there's no room in it for a rafter. | Turning that layout into marks on the walls, including the one that the jacks start from. That nothing overlaps a hip's ends or the ridge board. |
+| 4. No overlaps or wide bays | Jacks stand on the spacing from the nearest common toward each corner, until another wouldn't clear the hip. The layout of the commons along the ridge has no overlap, and no bay wider than the spacing unless there's no room in it for a rafter. | Turning that layout into marks on the walls, including the one that the jacks start from. That nothing overlaps a hip's ends, the ridge board or a raised plate's end. |
 | 5. Measurements are exact | Each measurement is taken exactly as you typed it, in the notation that src/notation.stet defines. | That the standard library reads a decimal's digits rightly. That a good measurement is accepted, and a likely slip such as `2ft12in` isn't. |
 | 6. A list or an explanation | A roof that's framed gets its own list, or exit code 3 if that can't be written. A roof that's refused gets its explanation, exit code 1 and no list. Rafters that are thicker than their spacing are refused. | Which other roofs are refused, and what the explanation says. |
 | 7. No trim is missed | If a top corner of the ridge board or of a common's top cut is more than 1/32" above a face, there's a trim for that timber and face. The trim is the height of its worst corner. | That the listed lengths and marks put the timbers at those corners. That hips, jacks and the commons further along never stand above the roof. |
@@ -74,6 +87,9 @@ The numbers are those of the rules in NOTES.md. Lengths are proved before roundi
 | 10. Heels have plates | A plate runs far enough toward each corner for the heel marks of that corner's jacks and hip. A hip's side on the higher plate crosses that plate's wall. | Which jacks say `no seat`, and the heels' lengths. That a plate is under the commons, reaches each heel from its far end too, and stops at the hip when it should. That a hip's marks are where its sides cross the walls, and how much less to leave above its seat. |
 | 11. Equal bays are equal | If the commons were spread, the bays on both side faces are equal, and have the count and width that are worked out for the summary. The count that's chosen is the fewest that are no wider than the spacing and leave no overlap. One is always found, unless a single bay will do or no count fits. | That `--equal-bays` does spread the commons, and by that count. |
 | 12. Nothing else moves | Spreading leaves the ridge and its first and last commons as they were. So the ridge board, the hips, the plates, the commons' cuts and the marks that the jacks start from are the same too. | That nothing else depends on the option, and that the jacks, the trims and any refusal come out the same. |
+| 13. Edges get one answer | Nothing. | All of it. |
+| 14. Timbers cross their walls | In plan, both sides of the ridge board are inside the walls. At each end of each wall, the whole of the first common is further along than the corner, and than where the hip's side on that face crosses the wall's line. | That the listed heels follow from those places, including a hip's side that crosses the other face's wall. That floats are never so far out that a cut exactly over a wall passes for one inside it. |
+| 15. A shorter overhang works | Nothing. | All of it. |
 
 The ridge board's height is proved too: one edge of its top is in a side face, and the other isn't above the opposite face.
 
@@ -83,13 +99,14 @@ The rules also rely on these jobs, which are only tested:
 - **Matching each option to its face or timber,** such as `--east` to the east face.
 - **Writing the list:** each figure in its right place, and words such as which way to shift a hip.
 
-Two things are checked on every run. No jack may reach the other face's common, or the roof is refused. The first and last commons have to cover the ridge's ends, equally far in, or the program stops with no list.
+Two things are checked on every run. No jack may run into the other face's common, or the roof is refused. The first and last commons have to cover the ridge's ends, equally far in, or the program stops with no list.
 
 Freedom from crashes isn't proved. It's tested at the limits of the measurements, and the ranges of numbers are checked as the program runs.
 
 ## What's only tested
 The last column above, and the lengths and cuts of hips, commons and the ridge board. So are the `Set` lines, and the order of the `Trim` lines. Besides examples that were worked by hand, and three whole lists in test/, these run on generated roofs, with and without `--even-overhang` and `--equal-bays`, from ordinary ones to the limits of the pitches:
 - src/sheet.tests reads the printed list back. Every line has to be there, and every figure has to be the nearest to the unrounded one.
-- src/assembly.tests builds the roof from that list's words and those unrounded figures. It checks that the timbers meet, lie in the roof's faces and don't overlap, that no rafter is left out, and that there's a plate of the right height under every heel. It measures every timber's corners against all four faces, and compares those heights with the printed `Set` and `Trim` lines. It finds the right number of equal bays by trying each one, and compares that with the marks and the summary. If the roof is refused, it checks that the reason is true, both unrounded and as it's worded.
+- src/assembly.tests builds the roof from that list's words and those unrounded figures. It checks that the timbers meet, lie in the roof's faces and don't overlap, that no rafter is left out, and that there's a plate of the right height under every heel. It cuts each raised plate's ends as the key says, and checks that they clear the jacks. It measures every timber's corners against all four faces, and compares those heights with the printed `Set` and `Trim` lines. It finds the right number of equal bays by trying each one, and compares that with the marks and the summary. If the roof is refused, it checks that the reason is true, both unrounded and as it's worded, and that a shorter overhang frames it if it's said to.
+- src/edges.tests puts roofs exactly on each rule's edge, and a millionth of an inch to either side. It compares the refusal, or the jacks, heels and hips' cuts, with src/exact.tests, a model that works in whole numbers.
 
 Nothing has been compared with another calculator or a real roof, apart from a few figures from a framing square.
