@@ -55,7 +55,7 @@ Rules 1 to 8 hold with `--even-overhang` too, and all of them hold with `--equal
 - A raised face has a `Raise its plate` line under its heading, unless the raise rounds to nothing. It's marked from the same corner as the commons. At each end the raised part runs to the corner, unless both sides of that hip cross this wall, and then it stops at the side that's nearer the corner. All crossings are at the wall's outside.
 - The key has a `plate` entry just before `trim`, even if no raise is listed. It says to cut a raised plate's end flush with the hip's side on the shallower face, since a square end can block that face's jacks.
 - A jack has a heel just if its long edge crosses its own face's wall, however little of it is on the building. One whose long edge passes beyond the building's corner, or exactly through it, says `no seat` however long it is.
-- Each side of a hip has its `heel` and `corner to side, along wall` measured to the wall that it really crosses, which the row `wall crossed` names on all four hips. A side that goes exactly through the corner may name either.
+- Each side of a hip has its `heel` and `corner to side, along wall` measured to the wall that it really crosses, which the row `wall crossed` names on all four hips. A side that goes exactly through the corner may name either, and a refusal at that corner may blame the hip or the common, since both are true.
 - A hip has one level seat, on the steeper face's plate. A line above its table names that plate, and says how much less to leave above the seat at the shallower side's heel. The whole line is left out if that rounds to nothing. A hip is listed however little wood that leaves, and the carpenter judges it from the figure.
 - A roof is also refused if a face reaches the peak at or outside its wall, or if any common or either side of a hip doesn't cross a wall before its top cut. A common has to cross with its whole thickness. No explanation has a negative distance.
 - A refusal ends with a line that names `--even-overhang` just when the same roof could be framed without it. That line also says that a shorter `--overhang` would frame it, which may have to be 0.

@@ -295,7 +295,7 @@ spec fn Plan.is_sound_row(self, face: Face, overhang: F64, row: CornerJacks) -> 
 }
 
 // Whether all of a face's first common is further along the wall than the corner and the hip's side
-// are, by more than their floats could be out.
+// are, by more than a billionth of an inch.
 spec fn Plan.has_room_at(self, face: Face, neighbor: Face) -> Bool {
   crossing = side_between(@roof, face, neighbor).wall_crossing()
   @first_common(face, neighbor) > max(crossing, 0.0) + F64(@roof.rafter_thickness) / 2.0 + 1e-9
