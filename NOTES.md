@@ -1,9 +1,5 @@
 # Notes
 
-## Open questions about the spec
-- **Should `Shorten --overhang` be left out of a refusal's advice when that alone won't frame the roof?** `--length 30ft --width 20ft --pitch 1 --east 24 --overhang 24 --even-overhang` gets that advice. A shorter overhang does mend the fault that's named, but the roof is then refused for a jack. The advice stays, and rule 15 is taken to be about the line `It could be framed with a shorter --overhang`.
-- **Are these the right answers on two edges that the owner hasn't ruled on?** A jack whose long point is exactly over the wall's outside has `no seat`, and not a heel of 0". A hip whose side goes exactly into the corner between two commons has two cuts, though one of them takes nothing off. The timber fits either way.
-
 ## Rules that must always hold
 1. A hip's two beveled edges stand at the same height, and its bevels lie flush with both faces.
 2. A jack that's cut as listed fits against the side of the shifted hip.
@@ -19,7 +15,7 @@
 12. `--equal-bays` moves no timber but the commons between the ridge's first and last.
 13. A roof that's exactly on a rule's edge gets that rule's answer, whatever its size, whichever way it faces, and with or without `--even-overhang`.
 14. Every common and every side of a hip that's listed crosses a wall before its top cut.
-15. When a refusal says that a shorter overhang would frame the roof, some shorter overhang does.
+15. When a refusal says `It could be framed with a shorter --overhang`, some shorter overhang frames it, though that may be 0.
 
 Rules 1 to 8 hold with `--even-overhang` too, and all of them hold with `--equal-bays`.
 
@@ -40,6 +36,7 @@ Rules 1 to 8 hold with `--even-overhang` too, and all of them hold with `--equal
 - Tails are cut plumb. A hip's tail is cut to both eave lines.
 - The timbers' depth isn't asked for. So the list gives each birdsmouth's heel mark but not its seat, and the carpenter judges from the `Set` lines whether a common bears on the ridge board.
 - A roof is refused if its rafters are thicker than their spacing, the ridge board reaches a wall, a hip can't cross the wall before it meets a common, or even one jack would hit a common before the hip. That last is put down to the pitches if the jack's face is more than twice as steep as the other, and otherwise to the close spacing.
+- A refusal's advice is for the fault that it names. It may say `Shorten --overhang` even if another fault would remain.
 - A top cut that's exactly over the wall's outside hasn't crossed it. That roof is refused for the same reason as a slightly narrower one.
 - A jack's long point may touch the other face's common.
 - A length that's exactly halfway between two sixteenths may be rounded either way. Angles are printed to a tenth of a degree.
