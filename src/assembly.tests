@@ -4,6 +4,7 @@
 import random
 import ./examples { plain_roof, with_even_overhang }
 import ./framing { FaceFraming, Framing, frame }
+import ./geometry { Outline, gap, is_close, rounds_to, tolerance, touches }
 import ./impossible { Impossible }
 import ./measure { Inches }
 import ./ridge_joint
@@ -11,120 +12,23 @@ import ./roof { Face, Pitches, Roof, neighbors }
 import ./sheet {
   ListedHip, ListedRidge, ListedSeat, ListedSide, Sheet, blanks_in, face_named, inches_in,
 }
-
-const tolerance = 1e-6
-
-// In plan, in inches from the building's south-west corner.
-data Point { east: F64, north: F64 }
-
-// A timber's convex outline, or a single point.
-type Outline = List<Point>
-
-fn is_close(a: F64, b: F64) -> Bool { (a - b).abs() < tolerance }
-
-fn rounds_to(inches: F64, printed: F64) -> Bool {
-  (inches - printed).abs() < 1.0 / 32.0 + tolerance
-}
-
-// The widest gap between two outlines across any of their edges. It's negative if they overlap.
-fn gap(a: Outline, b: Outline) -> F64 {
-  var widest = -F64.infinity()
-  for outline in [a, b] {
-    for i, start in outline {
-      end = outline[(i + 1) % outline.size]
-      (east, north) = (end.east - start.east, end.north - start.north)
-      size = east.hypot(north)
-      if size < tolerance { continue }
-      for sign in [1.0, -1.0] {
-        var low = F64.infinity(), high = -F64.infinity()
-        for p in a {
-          low = min(low, sign * (p.east * north - p.north * east) / size)
-        }
-
-        for p in b {
-          high = max(high, sign * (p.east * north - p.north * east) / size)
-        }
-
-        widest = max(widest, low - high)
-      }
-    }
-  }
-
-  widest
-}
-
-fn touches(point: Point, timber: Outline) -> Bool { is_close(gap([point], timber), 0.0) }
-
-// One end of one wall, from which a carpenter measures.
-data Corner { roof: Roof, face: Face, neighbor: Face }
-
-fn Corner.point(self, along: F64, inward: F64) -> Point {
-  var point = Point { east: 0.0, north: 0.0 }
-  for (wall, distance) in [(@face, inward), (@neighbor, along)] {
-    match wall {
-      :north => point.north = F64(@roof.width) - distance
-      :east => point.east = F64(@roof.length) - distance
-      :south => point.north = distance
-      :west => point.east = distance
-    }
-  }
-
-  point
+import ./surface {
+  WallEnd, depth_of, height_at, height_in, margin_of, meeting_height, opposite_of, peak_of,
+  plane_at, run_to, slope_of,
 }
 
 // A rafter square to the wall. Its first two points are its top end.
-fn Corner.rafter(self, center: F64, tail: F64, near_top: F64, far_top: F64) -> Outline {
+fn WallEnd.rafter(self, center: F64, tail: F64, near_top: F64, far_top: F64) -> Outline {
   half = F64(@roof.rafter_thickness) / 2.0
   (near, far) = (center - half, center + half)
   [@point(near, near_top), @point(far, far_top), @point(far, tail), @point(near, tail)]
-}
-
-fn slope_of(roof: Roof, face: Face) -> F64 { F64(roof.pitch(face)) / 12.0 }
-
-fn opposite_of(face: Face) -> Face { Face.all[(Int(face) + 2) % 4] }
-
-// How far outside the walls the hip lines start.
-fn margin_of(roof: Roof) -> F64 {
-  if roof.even_overhang { F64(roof.overhang) } else { 0.0 }
-}
-
-// How far below the lowest walls they start.
-fn depth_of(roof: Roof) -> F64 {
-  margin_of(roof) * (Face.all.map(face => slope_of(roof, face)).min() else panic("it has faces"))
-}
-
-// The height of a face's plane, at a distance in from its wall.
-fn height_in(roof: Roof, face: Face, from_wall: F64) -> F64 {
-  slope_of(roof, face) * (from_wall + margin_of(roof)) - depth_of(roof)
-}
-
-// How far in from its wall a face's plane reaches a height.
-fn run_to(roof: Roof, face: Face, height: F64) -> F64 {
-  (height + depth_of(roof)) / slope_of(roof, face) - margin_of(roof)
-}
-
-// The height of a face's plane, even where that's above the roof.
-fn plane_at(roof: Roof, face: Face, point: Point) -> F64 {
-  from_wall = match face {
-    :north => F64(roof.width) - point.north
-    :east => F64(roof.length) - point.east
-    :south => point.north
-    :west => point.east
-  }
-
-  height_in(roof, face, from_wall)
-}
-
-// A hip roof is as high as the lowest of its four planes.
-fn height_at(roof: Roof, point: Point) -> F64 {
-  Face.all.map(face => plane_at(roof, face, point)).min() else panic("it has four faces")
 }
 
 // The board goes in from the wall that the list names, in line with that face's common.
 fn place_board(roof: Roof, sheet: Sheet) -> Outline {
   ListedRidge { start_wall, end_wall, length, peak, board, bays: _ } = sheet.ridge
   (first, last) = neighbors(start_wall)
-  corner = Corner { roof, face: start_wall, neighbor: first }
+  corner = WallEnd { roof, face: start_wall, neighbor: first }
   [center] = sheet.faces[Int(start_wall)].commons.centers else panic("an end has one common")
 
   // Both ends of the ridge are at the peak, where three faces meet.
@@ -153,7 +57,7 @@ fn place_board(roof: Roof, sheet: Sheet) -> Outline {
 }
 
 fn place_commons(roof: Roof, framed: FaceFraming, board: Outline) -> List<Outline> {
-  corner = Corner { roof, face: framed.face, neighbor: neighbors(framed.face).0 }
+  corner = WallEnd { roof, face: framed.face, neighbor: neighbors(framed.face).0 }
   commons = framed.commons
   expect is_close(commons.miter.tan(), slope_of(roof, framed.face))
 
@@ -196,7 +100,7 @@ fn place_hip(
   board: Outline,
   commons: [List<Outline>],
 ) -> Outline {
-  corner = Corner { roof, face: hip.near.face, neighbor: hip.far.face }
+  corner = WallEnd { roof, face: hip.near.face, neighbor: hip.far.face }
   (slope, other) = (slope_of(roof, hip.near.face), slope_of(roof, hip.far.face))
   (near, far) = (hip.near.edge, hip.far.edge)
   thickness = F64(roof.hip_thickness)
@@ -277,7 +181,7 @@ fn place_hip(
 fn place_jacks(roof: Roof, framed: FaceFraming, hips: [Outline]) -> List<Outline> {
   var placed = List<Outline>()
   for row in framed.corners {
-    corner = Corner { roof, face: framed.face, neighbor: row.neighbor }
+    corner = WallEnd { roof, face: framed.face, neighbor: row.neighbor }
     per_length = row.cut.miter.cos()
     expect is_close(row.cut.miter.tan(), slope_of(roof, framed.face))
 
@@ -362,7 +266,7 @@ fn check_row_is_full(roof: Roof, sheet: Sheet, side: ListedSide, neighbor: Face)
 }
 
 // The height of the plate at a mark, which has to be on the wall.
-fn Corner.plate_at(self, sheet: Sheet, along: F64) -> F64 {
+fn WallEnd.plate_at(self, sheet: Sheet, along: F64) -> F64 {
   wall = F64(@roof.wall_length(@face))
   expect 0.0 <= along <= wall
 
@@ -372,20 +276,20 @@ fn Corner.plate_at(self, sheet: Sheet, along: F64) -> F64 {
 }
 
 // Whether the plate at a mark puts a rafter's top in the roof.
-fn Corner.bears_at(self, sheet: Sheet, along: F64) -> Bool {
+fn WallEnd.bears_at(self, sheet: Sheet, along: F64) -> Bool {
   is_close(@plate_at(sheet, along), height_at(@roof, @point(along, 0.0)))
 }
 
 // There's a plate under both edges of each common, and the long edge of each jack that has a heel.
 fn check_rafters_bear(roof: Roof, sheet: Sheet, framed: FaceFraming) {
   half = F64(roof.rafter_thickness) / 2.0
-  first = Corner { roof, face: framed.face, neighbor: neighbors(framed.face).0 }
+  first = WallEnd { roof, face: framed.face, neighbor: neighbors(framed.face).0 }
   for center in framed.commons.centers {
     expect first.bears_at(sheet, center - half) and first.bears_at(sheet, center + half)
   }
 
   for row in framed.corners {
-    corner = Corner { ..first, neighbor: row.neighbor }
+    corner = WallEnd { ..first, neighbor: row.neighbor }
     expect row.jacks.all(jack => jack.heel is none or corner.bears_at(sheet, jack.center + half))
   }
 }
@@ -394,7 +298,7 @@ fn check_rafters_bear(roof: Roof, sheet: Sheet, framed: FaceFraming) {
 // has to bring that side's edge to the roof.
 fn check_seat(roof: Roof, sheet: Sheet, seat: ListedSeat?, side: ListedSide, other: ListedSide) {
   steeper = if roof.pitch(side.face) > roof.pitch(other.face) { side } else { other }
-  corner = Corner { roof, face: side.face, neighbor: other.face }
+  corner = WallEnd { roof, face: side.face, neighbor: other.face }
   (along, inward) = mark_of(side, side.face)
   less = sheet.faces[Int(steeper.face)].plate.raise - height_at(roof, corner.point(along, inward))
   if seat is some(listed) and listed.side == side.face {
@@ -423,7 +327,7 @@ fn check_seat(roof: Roof, sheet: Sheet, seat: ListedSeat?, side: ListedSide, oth
 fn check_plate_end(roof: Roof, sheet: Sheet, side: ListedSide, raised: Face, jacks: [Outline]) {
   if roof.pitch(raised) <= roof.pitch(side.face) or margin_of(roof) == 0.0 { return }
 
-  corner = Corner { roof, face: raised, neighbor: side.face }
+  corner = WallEnd { roof, face: raised, neighbor: side.face }
   (mark, inward) = mark_of(side, raised)  // `check_seat` finds the plate's own mark here too.
   slant = if sheet.cuts_plates_to_hips { 1.0 / side.edge.tail.bevel.tan() } else { 0.0 }
 
@@ -545,17 +449,6 @@ fn assemble(roof: Roof, sheet: Sheet) {
       check_plate_end(roof, sheet, side, other.face, jacks[Int(side.face)])
     }
   }
-}
-
-// How high a face and the one opposite would meet, if the other two weren't there.
-fn meeting_height(roof: Roof, face: Face) -> F64 {
-  (slope, opposite) = (slope_of(roof, face), slope_of(roof, opposite_of(face)))
-  span = F64(roof.wall_length(neighbors(face).0)) + 2.0 * margin_of(roof)
-  span * slope * opposite / (slope + opposite) - depth_of(roof)
-}
-
-fn peak_of(roof: Roof) -> F64 {
-  min(meeting_height(roof, :north), meeting_height(roof, :east))
 }
 
 // From a face's corner with `neighbor` to the center of its nearest common.
