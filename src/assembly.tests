@@ -1,15 +1,10 @@
 // Builds each roof as a carpenter would, from its cutting list alone, and checks that the pieces
 // meet and don't overlap. It uses none of the formulas that produced the list.
 
-import random
-import ./examples { plain_roof, with_even_overhang }
-import ./framing { FaceFraming, Framing, frame }
+import ./framing { FaceFraming }
 import ./geometry { Outline, gap, is_close, rounds_to, tolerance, touches }
-import ./impossible { Impossible }
-import ./measure { Inches }
-import ./reasons { can_be_framed, check_refusal }
 import ./ridge_joint
-import ./roof { Face, Pitches, Roof, neighbors }
+import ./roof { Face, Roof, neighbors }
 import ./sheet { ListedHip, ListedRidge, ListedSeat, ListedSide, Sheet }
 import ./surface {
   WallEnd, depth_of, height_at, height_in, margin_of, opposite_of, plane_at, run_to, slope_of,
@@ -411,7 +406,8 @@ fn check_trims(
   }
 }
 
-fn assemble(roof: Roof, sheet: Sheet) {
+// Places every timber that's on the sheet, and checks the roof that they make.
+pub fn assemble(roof: Roof, sheet: Sheet) {
   expect sheet.faces.map(framed => framed.face) == Face.all and sheet.hips.size == 4
   expect sheet.faces.all(framed => {
     is_close(framed.overhang * slope_of(roof, framed.face) - framed.plate.raise, sheet.eave_drop)
@@ -447,262 +443,4 @@ fn assemble(roof: Roof, sheet: Sheet) {
       check_plate_end(roof, sheet, side, other.face, jacks[Int(side.face)])
     }
   }
-}
-
-// Assembles a roof, or else checks why it was refused and returns that.
-pub fn try_to_build(roof: Roof) -> Impossible? {
-  framing = frame(roof) catch reason {
-    check_refusal(roof, reason)
-    return reason
-  }
-
-  assemble(roof, Sheet.of(roof, framing))
-  none
-}
-
-fn build_ordinary(roof: Roof) {
-  if try_to_build(roof) is some(reason) {
-    expect reason is :jack_misses_hip(face, neighbor)
-      and roof.pitch(face) > roof.pitch(neighbor) * 4
-  }
-}
-
-type Wall = Inches where 96 <= it <= 400
-type Rise = Inches where 3 <= it <= 18
-type Timber = Inches where 0.75 <= it <= 3.5
-type Spacing = Inches where 12 <= it <= 48
-type Overhang = Inches where 0 <= it <= 36
-
-test "an ordinary roof goes together, and is only refused for very unequal pitches" (
-  walls: (Wall, Wall),
-  rises: [Rise; 4],
-  timbers: [Timber; 3],
-  spacing: Spacing,
-  overhang: Overhang,
-) {
-  roof = Roof {
-    length: walls.0,
-    width: walls.1,
-    pitches: Pitches { north: rises[0], east: rises[1], south: rises[2], west: rises[3] },
-    overhang,
-    spacing,
-    rafter_thickness: timbers[0],
-    hip_thickness: timbers[1],
-    ridge_thickness: timbers[2],
-  }
-
-  build_ordinary(roof)
-  _ = try_to_build(Roof { ..roof, even_overhang: true })
-}
-
-test "the roof that's listed in test/one_cut.txt goes together" {
-  roof = Roof {
-    length: 120,
-    width: 192,
-    pitches: Pitches { north: 9, east: 12, south: 16, west: 4 },
-    overhang: 10,
-    spacing: 24,
-    rafter_thickness: 1.75,
-    hip_thickness: 2.5,
-    ridge_thickness: 3.5,
-  }
-
-  expect try_to_build(roof) is none
-}
-
-// Generated roofs seldom come this close to the edge.
-test "the most unequal of the ordinary roofs are built or rightly refused" {
-  house = plain_roof(360, 240, sides: 3, ends: 18)
-  build_ordinary(Roof {
-    ..house,
-    spacing: 12,
-    rafter_thickness: 3.5,
-    hip_thickness: each(0.75, 3.5),
-  })
-}
-
-// These have pyramids, ridges shorter than a rafter is thick, and roofs on the edge of refusal.
-test "an odd roof goes together unless it's refused" {
-  var built = 0, refused = 0
-  for length in [Inches(6), 60, 60.5, 62, 77] {
-    for north in [Inches(0.5), 6, 9, 100] {
-      for east in [Inches(0.5), 6, 12, 100] {
-        for (hip_thickness, ridge_thickness) in [
-          (Inches(1.5), Inches(0.75)),
-          (0.25, 5.5),
-          (8, 1.5),
-        ] {
-          roof = Roof {
-            length,
-            width: 60,
-            pitches: Pitches { north, east, south: 6, west: 6 },
-            overhang: 20,
-            spacing: 16,
-            rafter_thickness: 1.5,
-            hip_thickness,
-            ridge_thickness,
-          }
-
-          if try_to_build(roof) is none { built += 1 } else { refused += 1 }
-        }
-      }
-    }
-  }
-
-  expect built > 50 and refused > 50
-}
-
-// Draws small and large values equally often. Half are whole sixteenths, so that there are ties.
-pub fn draw(edit rng: random.Rng, low: F64, high: F64) -> Inches {
-  inches = low * (high / low).pow(rng.float())
-  typed = if rng.below(2) == 0 { (inches * 16.0).round() / 16.0 } else { inches }
-  Inches.from_float(typed, :half_even) else panic("it's in range")
-}
-
-// The pitches and thicknesses go far beyond any real roof's. It has few rafters, to stay quick.
-pub fn wild_roof(edit rng: random.Rng) -> Roof {
-  (flattest, steepest) = if rng.below(2) == 0 { (0.0625, 240.0) } else { (2.0, 24.0) }
-  spacing = draw(edit rng, 1.0, 400.0)
-  bay = F64(spacing)
-  Roof {
-    length: draw(edit rng, bay, 12.0 * bay),
-    width: draw(edit rng, bay, 12.0 * bay),
-    pitches: Pitches {
-      north: draw(edit rng, flattest, steepest),
-      east: draw(edit rng, flattest, steepest),
-      south: draw(edit rng, flattest, steepest),
-      west: draw(edit rng, flattest, steepest),
-    },
-    overhang: draw(edit rng, 0.01, 3.0 * bay),
-    spacing,
-    rafter_thickness: draw(edit rng, 0.0625, 1.1 * bay),
-    hip_thickness: draw(edit rng, 0.0625, 2.0 * bay),
-    ridge_thickness: draw(edit rng, 0.0625, 2.0 * bay),
-  }
-}
-
-test "a wild roof goes together, or is refused for a reason that's true" (seed: u64) {
-  var rng = random.new(seed)
-  for _ in 0..5 { _ = try_to_build(wild_roof(edit rng)) }
-}
-
-test "wild roofs meet every refusal, and many are built" {
-  var rng = random.new(1)
-  outcomes = List.filled_by(400, _ => try_to_build(wild_roof(edit rng)))
-  expect outcomes.count(outcome => outcome is none) > 100
-  expect outcomes.any(outcome => outcome is some(:rafters_overlap(_, _)))
-  expect outcomes.any(outcome => outcome is some(:ridge_over_wall(_, _)))
-  expect outcomes.any(outcome => outcome is some(:no_room_for_hip(_, _, _, _)))
-  expect outcomes.any(outcome => outcome is some(:jack_misses_hip(_, _)))
-  expect outcomes.any(outcome => outcome is some(:jack_is_crowded(_, _)))
-}
-
-// Nearly a pyramid, whose rafters nearly touch or just overlap. Wild roofs are seldom either.
-fn crowded_roof(edit rng: random.Rng) -> Roof {
-  rafter_thickness = draw(edit rng, 0.5, 8.0)
-  thickness = F64(rafter_thickness)
-  (sides, ends) = (draw(edit rng, 4.0, 16.0), draw(edit rng, 4.0, 16.0))
-  width = draw(edit rng, 8.0 * thickness, 16.0 * thickness)
-  pyramid = F64(width) * F64(sides) / F64(ends)
-  length = draw(edit rng, pyramid - thickness, pyramid + 2.0 * thickness)
-  Roof {
-    ..plain_roof(length, width, sides, ends),
-    spacing: draw(edit rng, 0.95 * thickness, 2.5 * thickness),
-    rafter_thickness,
-    hip_thickness: draw(edit rng, 0.0625, thickness),
-  }
-}
-
-test "a crowded roof goes together, or is refused for a reason that's true" (seed: u64) {
-  var rng = random.new(seed)
-  for _ in 0..5 { _ = try_to_build(crowded_roof(edit rng)) }
-}
-
-// Builds a roof with an even overhang, or returns what prevents that.
-fn try_to_raise(roof: Roof) -> Impossible? {
-  reason = try try_to_build(Roof { ..roof, even_overhang: true })
-  if reason is :only_on_raised_plates(cause) { cause } else { reason }
-}
-
-test "a wild or crowded roof goes together on raised plates, or is rightly refused" (seed: u64) {
-  var rng = random.new(seed)
-  for _ in 0..5 { _ = try_to_raise(wild_roof(edit rng)) }
-  _ = try_to_raise(Roof { ..crowded_roof(edit rng), overhang: draw(edit rng, 0.1, 8.0) })
-}
-
-test "wild roofs on raised plates meet every refusal, and many are built" {
-  var rng = random.new(1)
-  outcomes = List.filled_by(600, _ => try_to_raise(wild_roof(edit rng)))
-  expect outcomes.count(outcome => outcome is none) > 100
-  expect outcomes.any(outcome => outcome is some(:rafters_overlap(_, _)))
-  expect outcomes.any(outcome => outcome is some(:ridge_over_wall(_, _)))
-  expect outcomes.any(outcome => outcome is some(:no_room_for_hip(_, _, _, _)))
-  expect outcomes.any(outcome => outcome is some(:peak_outside_wall(_, _)))
-  expect outcomes.any(outcome => outcome is some(:common_misses_wall(_, _, _, _)))
-  expect outcomes.any(outcome => outcome is some(:hip_is_too_far_along(_, _, _, _)))
-  expect outcomes.any(outcome => outcome is some(:jack_misses_hip(_, _)))
-  expect outcomes.any(outcome => outcome is some(:jack_is_crowded(_, _)))
-}
-
-// At 6", a side of each hip goes exactly through its corner. At 12", so does a jack's long edge.
-test "a roof goes together as its hips and jacks pass the corners" {
-  house = Roof { ..plain_roof(144, 134, sides: 9, ends: 12), hip_thickness: 1.875 }
-  overhang = each(Inches(6), 12) + each(Inches(-0.000001), 0, 0.000001)
-  expect try_to_build(with_even_overhang(house, overhang)) is none
-}
-
-// All of a roof but the commons between the ridge's first and last.
-fn without_inner_commons(take framing: Framing) -> Framing {
-  framing.ridge.equal_bay = none
-  keep_ends(edit framing.ridge.commons)
-  for edit framed in framing.faces { keep_ends(edit framed.commons.centers) }
-  framing
-}
-
-fn keep_ends(edit centers: List<F64>) {
-  if centers.size > 2 { centers.remove_range(1, centers.size - 1) }
-}
-
-// Builds a roof with equal bays, and compares it with the same roof without them. Returns whether
-// the list says that they're equal.
-fn try_to_spread(roof: Roof) -> Bool {
-  spread_roof = Roof { ..roof, equal_bays: true }
-  plain = frame(roof) catch reason {
-    expect try_to_build(spread_roof) == reason
-    return false
-  }
-
-  spread = frame(spread_roof)
-  sheet = Sheet.of(spread_roof, spread)
-  assemble(spread_roof, sheet)
-  expect without_inner_commons(spread) == without_inner_commons(plain)
-  expect sheet.ridge.bays is not none or spread == plain
-  sheet.ridge.bays is not none
-}
-
-test "a roof goes together with equal bays, and nothing else moves" (
-  seed: u64,
-  even_overhang: Bool,
-) {
-  var rng = random.new(seed)
-  for _ in 0..3 {
-    _ = try_to_spread(Roof { ..wild_roof(edit rng), even_overhang })
-  }
-
-  _ = try_to_spread(crowded_roof(edit rng))
-}
-
-test "many wild roofs get equal bays, on level plates or raised ones" {
-  var rng = random.new(1)
-  even_overhang = each(false, true)
-  outcomes = List.filled_by(300, _ => try_to_spread(Roof { ..wild_roof(edit rng), even_overhang }))
-  expect outcomes.count(is_spread => is_spread) > 30
-}
-
-// On 2" centers, rafters of 1 1/2" make two equal bays in 3" to 4", and three in 4 1/2" to 6".
-test "crowded commons are spread just when they fit" {
-  sixteenths = each(0..=96)
-  roof = Roof { ..plain_roof(12 + Inches(0.0625) * sixteenths, 12, sides: 6, ends: 6), spacing: 2 }
-  expect can_be_framed(roof)
-  expect try_to_spread(roof) == (sixteenths is 48..=64 | 72..=96)
 }

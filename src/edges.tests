@@ -2,13 +2,14 @@
 // plates. There, and just to either side, the program has to answer as the exact model does.
 
 import random
-import ./assembly { draw, try_to_build, wild_roof }
 import ./exact { Answer, Corner, Edge, Exact, Spot, TooClose }
 import ./examples { plain_roof }
 import ./framing { Framing, frame }
+import ./generators { draw, wild_roof }
 import ./impossible { Impossible }
 import ./measure { Dimension, Inches }
 import ./roof { Face, Pitches, Roof }
+import ./whole_roofs { try_to_build }
 
 fn answer_for(reason: Impossible) -> Answer {
   match reason {
