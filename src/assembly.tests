@@ -1,13 +1,15 @@
-// Builds each roof as a carpenter would, from its cutting list alone, and checks that the pieces
-// meet and don't overlap. It uses none of the formulas that produced the list.
+// Builds a roof as a carpenter would, from its cutting list alone. It places the timbers, and
+// checks that they meet and don't overlap. Then it checks the bays between them, the plates under
+// them and the trims at the ridge. It uses none of the formulas that produced the list.
 
 import ./framing { FaceFraming }
 import ./geometry { Outline, gap, is_close, rounds_to, tolerance, touches }
+import ./hip_assembly { mark_of, place_hip }
 import ./ridge_joint
 import ./roof { Face, Roof, neighbors }
-import ./sheet { ListedHip, ListedRidge, ListedSeat, ListedSide, Sheet }
+import ./sheet { ListedRidge, ListedSeat, ListedSide, Sheet }
 import ./surface {
-  WallEnd, depth_of, height_at, height_in, margin_of, opposite_of, plane_at, run_to, slope_of,
+  WallEnd, height_at, height_in, margin_of, opposite_of, plane_at, run_to, slope_of,
 }
 
 // A rafter square to the wall. Its first two points are its top end.
@@ -61,116 +63,6 @@ fn place_commons(roof: Roof, framed: FaceFraming, board: Outline) -> List<Outlin
   commons.centers.map(center => corner.rafter(center, tail, top, top))
 }
 
-// Marks a side's bevel on the uncut timber, whose top is level across and holds the hip line. Both
-// marks have to be in that side's face, all along the hip, and the angle has to join them.
-// `width` is from the hip line to this side.
-fn check_backing(roof: Roof, side: ListedSide, neighbor: Face, width: F64) {
-  slope = slope_of(roof, side.face)
-  turn = slope_of(roof, neighbor).atan2(slope)
-  tilt = side.edge.top.miter
-  for along in [0.0, side.edge.heel] {
-    for (across, down) in [(width - side.backing.width, 0.0), (width, side.backing.depth)] {
-      up = along * tilt.cos() + down * tilt.sin()
-      height = along * tilt.sin() - down * tilt.cos()
-      expect is_close(height, slope * (up * turn.sin() - across * turn.cos()))
-    }
-  }
-
-  expect is_close(side.backing.angle, side.backing.depth.atan2(side.backing.width))
-}
-
-// Where the list marks a side of a hip, along the wall of `face` and in from it.
-fn mark_of(side: ListedSide, face: Face) -> (F64, F64) {
-  expect side.wall_crossing >= 0.0
-  if side.wall == face { (side.wall_crossing, 0.0) } else { (0.0, side.wall_crossing) }
-}
-
-// `commons` has each face's, in the order of `Face.all`.
-fn place_hip(
-  roof: Roof,
-  hip: ListedHip,
-  eave_drop: F64,
-  board: Outline,
-  commons: [List<Outline>],
-) -> Outline {
-  corner = WallEnd { roof, face: hip.near.face, neighbor: hip.far.face }
-  (slope, other) = (slope_of(roof, hip.near.face), slope_of(roof, hip.far.face))
-  (near, far) = (hip.near.edge, hip.far.edge)
-  thickness = F64(roof.hip_thickness)
-
-  // Points on the hip are given by a plan distance up the hip line, and one across it.
-  turn = other.atan2(slope)
-  near_side = hip.shift + thickness / 2.0
-  far_side = near_side - thickness
-  expect is_close(near.top.miter.tan(), slope * turn.sin())
-  expect [far.top, near.tail, far.tail].all(cut => is_close(cut.miter, near.top.miter))
-
-  // Each side's heel mark goes over the mark on its wall.
-  margin = margin_of(roof)
-  heels = [(hip.near, near_side), (hip.far, far_side)].map(((side, across)) => {
-    (along, inward) = mark_of(side, corner.face)
-    expect [corner.face, corner.neighbor].has(side.wall)
-    expect is_close((along + margin) * turn.sin() - (inward + margin) * turn.cos(), across)
-    (along + margin) * turn.cos() + (inward + margin) * turn.sin()
-  })
-
-  per_length = near.top.miter.cos()
-  near_top = heels[0] + near.heel * per_length
-  far_top = heels[1] + far.heel * per_length
-  near_tail = near_top - near.length * per_length
-  far_tail = far_top - far.length * per_length
-  expect near.heel > 0.0 and far.heel > 0.0
-
-  // The two tail cuts meet on the hip line.
-  tip = near_tail - near_side * near.tail.bevel.tan()
-  expect is_close(tip, far_tail + far_side * far.tail.bevel.tan())
-
-  (near_cheek, far_cheek) = (near.top.bevel.tan(), far.top.bevel.tan())
-  nose = if hip.one_cut_against is not none {
-    expect is_close((near_top - far_top).abs(), thickness * near_cheek) and near.top == far.top
-    if near_top > far_top { (near_top, near_side) } else { (far_top, far_side) }
-  } else {
-    inward = (far_top - near_top + thickness * far_cheek) / (near_cheek + far_cheek)
-    expect -tolerance < inward < thickness + tolerance
-    (near_top + inward * near_cheek, near_side - inward)
-  }
-
-  expect is_close(nose.0 - tip, hip.length * per_length)
-
-  outline = [
-    (near_top, near_side),
-    nose,
-    (far_top, far_side),
-    (far_tail, far_side),
-    (tip, 0.0),
-    (near_tail, near_side),
-  ].map(((up, across)) => {
-    corner.point(
-      up * turn.cos() + across * turn.sin() - margin,
-      up * turn.sin() - across * turn.cos() - margin,
-    )
-  })
-
-  // Each top cut bears on the common that the list names, or on the board's end that's flush with
-  // it.
-  for (ends, own_face) in [(outline[0..2], hip.near.face), (outline[1..3], hip.far.face)] {
-    bearers = commons[Int(hip.one_cut_against else own_face)] + [board]
-    expect ends.all(point => bearers.any(bearer => touches(point, bearer)))
-  }
-
-  expect outline[3..].all(point => is_close(height_at(roof, point), -eave_drop))
-
-  // The tails are square across the timber and equally high, so the edges are level. Each bevel
-  // takes its edge down to the roof from the hip line.
-  expect is_close(near_tail, far_tail)
-  fall = near_tail * near.top.miter.tan() - depth_of(roof) + eave_drop
-  expect is_close(near_side * hip.near.backing.angle.tan(), fall * per_length)
-  expect is_close(-far_side * hip.far.backing.angle.tan(), fall * per_length)
-  check_backing(roof, hip.near, hip.far.face, near_side)
-  check_backing(roof, hip.far, hip.near.face, -far_side)
-  outline
-}
-
 fn place_jacks(roof: Roof, framed: FaceFraming, hips: [Outline]) -> List<Outline> {
   var placed = List<Outline>()
   for row in framed.corners {
@@ -195,6 +87,19 @@ fn place_jacks(roof: Roof, framed: FaceFraming, hips: [Outline]) -> List<Outline
   }
 
   placed
+}
+
+// Every face falls to the same eave, and the longest overhang is the one that was typed.
+fn check_eaves(roof: Roof, sheet: Sheet) {
+  expect sheet.faces.all(framed => {
+    is_close(framed.overhang * slope_of(roof, framed.face) - framed.plate.raise, sheet.eave_drop)
+  })
+
+  expect sheet.faces.map(framed => framed.overhang).max() is some(longest)
+    and is_close(longest, F64(roof.overhang))
+  if roof.even_overhang {
+    expect sheet.faces.all(framed => is_close(framed.overhang, F64(roof.overhang)))
+  }
 }
 
 // Along the whole wall, no bay is wider than the spacing.
@@ -409,19 +314,14 @@ fn check_trims(
 // Places every timber that's on the sheet, and checks the roof that they make.
 pub fn assemble(roof: Roof, sheet: Sheet) {
   expect sheet.faces.map(framed => framed.face) == Face.all and sheet.hips.size == 4
-  expect sheet.faces.all(framed => {
-    is_close(framed.overhang * slope_of(roof, framed.face) - framed.plate.raise, sheet.eave_drop)
-  })
-
-  expect sheet.faces.map(framed => framed.overhang).max() is some(longest)
-    and is_close(longest, F64(roof.overhang))
-  if roof.even_overhang {
-    expect sheet.faces.all(framed => is_close(framed.overhang, F64(roof.overhang)))
-  }
+  check_eaves(roof, sheet)
 
   board = place_board(roof, sheet)
   commons = sheet.faces.map(framed => place_commons(roof, framed, board))
-  hips = sheet.hips.map(hip => place_hip(roof, hip, sheet.eave_drop, board, commons))
+  placed_hips = sheet.hips.map(hip => place_hip(roof, hip))
+  for hip in placed_hips { hip.check(sheet.eave_drop, board, commons) }
+
+  hips = placed_hips.map(hip => hip.outline())
   jacks = sheet.faces.map(framed => place_jacks(roof, framed, hips))
   timbers = [board] + commons.flat_map(row => row) + hips + jacks.flat_map(row => row)
   for i, timber in timbers {
