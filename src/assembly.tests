@@ -5,7 +5,7 @@
 import ./framing { FaceFraming }
 import ./geometry { Outline, gap, is_close, rounds_to, tolerance, touches }
 import ./hip_assembly { mark_of, place_hip }
-import ./ridge_joint
+import ./ridge_joint { Timber }
 import ./roof { Face, Roof, neighbors }
 import ./sheet { ListedRidge, ListedSeat, ListedSide, Sheet }
 import ./surface {
@@ -252,7 +252,7 @@ fn check_set_lines(sheet: Sheet) {
 
 // Measures every corner of the ridge board or a common against a face. The list has to give the
 // worst one as a trim, unless that rounds to nothing.
-fn check_trim(roof: Roof, sheet: Sheet, timber: ridge_joint.Timber, outline: Outline, face: Face) {
+fn check_trim(roof: Roof, sheet: Sheet, timber: Timber, outline: Outline, face: Face) {
   (point, height) = outline
       .map(corner => {
         top = if timber is :common(own) {

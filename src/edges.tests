@@ -2,7 +2,7 @@
 // plates. There, and just to either side, the program has to answer as the exact model does.
 
 import random
-import ./exact { Answer, Corner, Edge, Exact, Spot, TooClose }
+import ./exact { Answer, CornerAnswer, RuleEdge, Exact, Spot, TooClose }
 import ./examples { plain_roof }
 import ./framing { Framing, frame }
 import ./generators { draw, wild_roof }
@@ -25,14 +25,14 @@ fn answer_for(reason: Impossible) -> Answer {
   }
 }
 
-fn corner_given(framing: Framing, face: Face, neighbor: Face) -> Corner {
+fn corner_given(framing: Framing, face: Face, neighbor: Face) -> CornerAnswer {
   rows = framing.faces[Int(face)].corners
   row = rows.first_where(row => row.neighbor == neighbor) else panic("each corner has a row")
   hip = framing.hips.first_where(
     hip => [(face, neighbor), (neighbor, face)].has((hip.face, hip.neighbor))
   ) else panic("each corner has a hip")
   place = if hip.face == face { hip.place } else { hip.place.opposite() }
-  Corner {
+  CornerAnswer {
     jacks: row.jacks.size,
     heels: row.jacks.count(jack => jack.heel is not none),
     hip_misses_common: place.misses_own_common(),
@@ -91,7 +91,7 @@ fn round_up(inches: Inches, millionths: Int) -> Inches {
 }
 
 // Adds to a measurement that moves the roof across an edge. It's none if that's out of range.
-fn nudged(take roof: Roof, edge: Edge, more: Inches) -> Roof? {
+fn nudged(take roof: Roof, edge: RuleEdge, more: Inches) -> Roof? {
   match edge {
     :peak_at_wall | :board_at_wall | :common_at_corner | :hip_at_wall => {
       roof.length = try Dimension.of(roof.length + more)
@@ -115,7 +115,7 @@ fn moved_onto(roof: Roof, spot: Spot) -> Roof? {
 }
 
 // Its rafters don't overlap, and it has few of them, to stay quick.
-fn roof_on(edit rng: random.Rng, edge: Edge, even_overhang: Bool) -> Roof {
+fn roof_on(edit rng: random.Rng, edge: RuleEdge, even_overhang: Bool) -> Roof {
   loop {
     (face, neighbor) = exact.corners[rng.below(exact.corners.size)]
     jack = if edge == :jack_at_common { 1 } else { 1 + rng.below(6) }
@@ -128,7 +128,7 @@ fn roof_on(edit rng: random.Rng, edge: Edge, even_overhang: Bool) -> Roof {
 
 // Checks a roof that's on an edge, and the two that are a millionth to either side. Returns whether
 // the edge decided their answers, which it doesn't if they're refused for something else.
-fn check_edge(roof: Roof, edge: Edge) -> Bool {
+fn check_edge(roof: Roof, edge: RuleEdge) -> Bool {
   on_it = checked_answer(roof)
   _ = try_to_build(roof)
   beside =
@@ -137,7 +137,7 @@ fn check_edge(roof: Roof, edge: Edge) -> Bool {
 }
 
 test "a roof that's exactly on a rule's edge, or just beside it, gets that rule's answer" {
-  edge = each(Edge.all)
+  edge = each(RuleEdge.all)
 
   // Only an even overhang can put the peak over a wall, or take a jack past the corner.
   even_overhang = edge is :peak_at_wall | :jack_at_corner or each(false, true)

@@ -6,7 +6,7 @@ import ./measure { Inches }
 import ./roof { Face, Roof, neighbors }
 
 // Where a rule's answer changes.
-pub type Edge =
+pub type RuleEdge =
   | peak_at_wall
   | board_at_wall
   | common_at_corner  // A face's first common has its side on the building's corner.
@@ -18,10 +18,10 @@ pub type Edge =
   | hip_at_commons    // A hip's side goes into the corner between the two faces' commons.
 
 // An edge on one face, at its corner with `neighbor`. Jacks are counted from the common.
-pub data Spot { edge: Edge, face: Face, neighbor: Face, jack: Int = 1 }
+pub data Spot { edge: RuleEdge, face: Face, neighbor: Face, jack: Int = 1 }
 
 // What's listed for one face, at one of its corners.
-pub data Corner { jacks: Int, heels: Int, hip_misses_common: Bool }
+pub data CornerAnswer { jacks: Int, heels: Int, hip_misses_common: Bool }
 
 pub type Answer =
   | rafters_overlap
@@ -29,7 +29,7 @@ pub type Answer =
   | no_commons(Face)
   | no_corner(Face, Face)
   | jack_hits_common(Face, Face)
-  | listed(List<Corner>)  // in the order of `corners`
+  | listed(List<CornerAnswer>)  // in the order of `corners`
 
 // A roof is off an edge by under a ten-millionth of an inch, so it may get either answer.
 pub type TooClose {}
@@ -143,22 +143,22 @@ pub fn Exact.gap(self, spot: Spot) -> F64 {
 }
 
 // Whether the gap is more than 0. Fails with `TooClose`.
-fn Exact.is_past(self, edge: Edge, face: Face, neighbor: Face, jack: Int = 1) -> Bool {
+fn Exact.is_past(self, edge: RuleEdge, face: Face, neighbor: Face, jack: Int = 1) -> Bool {
   gap = @gap(Spot { edge, face, neighbor, jack })
   if 0.0 < gap.abs() < 1e-7 { fail TooClose {} }
   gap > 0.0
 }
 
-fn Exact.corner(self, face: Face, neighbor: Face) -> Corner {
+fn Exact.corner(self, face: Face, neighbor: Face) -> CornerAnswer {
   var jacks = 0, heels = 0
   while @is_past(:jack_at_eave, face, neighbor, jacks + 1) {
     jacks += 1
-    if [Edge.jack_at_wall, :jack_at_corner].all(edge => @is_past(edge, face, neighbor, jacks)) {
+    if [RuleEdge.jack_at_wall, :jack_at_corner].all(edge => @is_past(edge, face, neighbor, jacks)) {
       heels += 1
     }
   }
 
-  Corner { jacks, heels, hip_misses_common: @is_past(:hip_at_commons, face, neighbor) }
+  CornerAnswer { jacks, heels, hip_misses_common: @is_past(:hip_at_commons, face, neighbor) }
 }
 
 // Each face, with each of its neighbors.
@@ -179,7 +179,7 @@ pub fn Exact.answer(self) -> Answer {
   }
 
   for (face, neighbor) in corners {
-    for edge in [Edge.common_at_corner, :hip_at_wall] {
+    for edge in [RuleEdge.common_at_corner, :hip_at_wall] {
       if not @is_past(edge, face, neighbor) { return :no_corner(face, neighbor) }
     }
   }
