@@ -127,17 +127,6 @@ test "a wild roof goes together, or is refused for a reason that's true" (seed: 
   for _ in 0..5 { _ = try_to_build(wild_roof(edit rng)) }
 }
 
-test "wild roofs meet every refusal, and many are built" {
-  var rng = random.new(1)
-  outcomes = List.filled_by(400, _ => try_to_build(wild_roof(edit rng)))
-  expect outcomes.count(outcome => outcome is none) > 100
-  expect outcomes.any(outcome => outcome is some(:rafters_overlap(_, _)))
-  expect outcomes.any(outcome => outcome is some(:ridge_over_wall(_, _)))
-  expect outcomes.any(outcome => outcome is some(:no_room_for_hip(_, _, _, _)))
-  expect outcomes.any(outcome => outcome is some(:jack_misses_hip(_, _)))
-  expect outcomes.any(outcome => outcome is some(:jack_is_crowded(_, _)))
-}
-
 test "a crowded roof goes together, or is refused for a reason that's true" (seed: u64) {
   var rng = random.new(seed)
   for _ in 0..5 { _ = try_to_build(crowded_roof(edit rng)) }
@@ -149,18 +138,22 @@ test "a wild or crowded roof goes together on raised plates, or is rightly refus
   _ = try_to_raise(Roof { ..crowded_roof(edit rng), overhang: draw(edit rng, 0.1, 8.0) })
 }
 
-test "wild roofs on raised plates meet every refusal, and many are built" {
+test "wild roofs meet every refusal, and many are built, on level plates or raised ones" {
+  (is_raised, count) = each((false, 400), (true, 600))
   var rng = random.new(1)
-  outcomes = List.filled_by(600, _ => try_to_raise(wild_roof(edit rng)))
-  expect outcomes.count(outcome => outcome is none) > 100
-  expect outcomes.any(outcome => outcome is some(:rafters_overlap(_, _)))
-  expect outcomes.any(outcome => outcome is some(:ridge_over_wall(_, _)))
-  expect outcomes.any(outcome => outcome is some(:no_room_for_hip(_, _, _, _)))
-  expect outcomes.any(outcome => outcome is some(:peak_outside_wall(_, _)))
-  expect outcomes.any(outcome => outcome is some(:common_misses_wall(_, _, _, _)))
-  expect outcomes.any(outcome => outcome is some(:hip_is_too_far_along(_, _, _, _)))
-  expect outcomes.any(outcome => outcome is some(:jack_misses_hip(_, _)))
-  expect outcomes.any(outcome => outcome is some(:jack_is_crowded(_, _)))
+  roofs = List.filled_by(count, _ => wild_roof(edit rng))
+  reasons = if is_raised { roofs.filter_map(try_to_raise) } else { roofs.filter_map(try_to_build) }
+  expect roofs.size - reasons.size > 100
+  expect reasons.any(reason => reason is :rafters_overlap(_, _))
+  expect reasons.any(reason => reason is :ridge_over_wall(_, _))
+  expect reasons.any(reason => reason is :no_room_for_hip(_, _, _, _))
+  expect reasons.any(reason => reason is :jack_misses_hip(_, _))
+  expect reasons.any(reason => reason is :jack_is_crowded(_, _))
+  if is_raised {
+    expect reasons.any(reason => reason is :peak_outside_wall(_, _))
+    expect reasons.any(reason => reason is :common_misses_wall(_, _, _, _))
+    expect reasons.any(reason => reason is :hip_is_too_far_along(_, _, _, _))
+  }
 }
 
 // At 6", a side of each hip goes exactly through its corner. At 12", so does a jack's long edge.
