@@ -76,52 +76,63 @@ test "a bad option is named" with scenarios {
   })
 }
 
-table Refused | arguments: Str          | reason: Str | advice: Str {
-  overlap     | "--pitch 6 --spacing 1" | `Rafters that are 1 1/2" thick would overlap on 1" centers.`
+const overhang_advice: Text = "It could be framed with a shorter --overhang, or without "
+  + "--even-overhang, so that only the steeper faces get less.\n"
+
+// `fits_if_level` is whether the roof could be framed without --even-overhang.
+table Refused | fits_if_level: Bool | arguments: Str | reason: Str | advice: Str {
+  overlap     | false               | "--length 30ft --width 20ft --pitch 6 --spacing 1"
+    | `Rafters that are 1 1/2" thick would overlap on 1" centers.`
     | "Widen --spacing, or use a thinner --rafter."
-  ridge       | "--pitch 6 --north 240 --south 0.5"
+
+  // It mustn't say that rafters would overlap on their own thickness.
+  barely      | false               | "--length 30ft --width 20ft --pitch 6 --spacing 1.49"
+    | `Rafters that are 1 1/2" thick would overlap on centers just under that.`
+    | "Widen --spacing, or use a thinner --rafter."
+  outside     | true                | "--length 20ft --width 6ft --pitch 4 --east 12 --overhang 24 --even-overhang"
+    | `The east face reaches the peak 4" outside its wall, so its rafters have nothing to sit on.`
+    | "Shorten --overhang, or lower the east pitch."
+
+  // On level plates, this roof is only refused for a jack, which is the last thing that's tried.
+  far_outside | false
+    | "--length 30ft --width 20ft --pitch 1 --east 24 --overhang 24 --even-overhang"
+    | `The east face reaches the peak 1' 6" outside its wall, so its rafters have nothing to sit on.`
+    | "Shorten --overhang, or lower the east pitch."
+  over        | true                | "--length 20ft --width 8ft --pitch 3 --east 9 --overhang 24 --even-overhang"
+    | "The east face reaches the peak right over its wall, so its rafters have nothing to sit on."
+    | "Shorten --overhang, or lower the east pitch."
+  ridge       | false               | "--length 30ft --width 20ft --pitch 6 --north 240 --south 0.5"
     | `The north face reaches the peak only 1/2" in from its wall, so the ridge board leaves no room for its rafters.`
     | "Lower the north pitch, raise the one opposite, or use a thinner --ridge."
-  hip         | "--pitch 1 --east 60"
+  common      | true                | "--length 20ft --width 8ft3in --pitch 4 --east 12 --overhang 24 --even-overhang"
+    | `The east face reaches the peak so near its wall that the north face's first common is centered 1/2" from their corner. It has to be more than 3/4" away for all of it to cross the north wall.`
+    | "Shorten --overhang, lower the east pitch, or use a thinner --rafter."
+  moved       | true
+    | "--length 20ft --width 20in --pitch 9 --east 12 --hip 2-1/2 --overhang 24 --even-overhang"
+    | `The east face is steeper than the south face, which moves their hip along its wall. Its first common is centered 10" from their corner, and has to be more than 10 1/4" away for the hip to cross the wall beside it.`
+    | "Shorten --overhang, lower the east pitch, or use a thinner --hip or --rafter."
+  hip         | false               | "--length 30ft --width 20ft --pitch 1 --east 60"
     | `The east face reaches the peak so soon that the north face's first common is centered 2" from their corner. It has to be more than 2 1/4" away for the hip to cross the wall beside it.`
     | "Lower the east pitch, or use a thinner --hip or --rafter."
-  jack        | "--pitch 1 --east 24"
+  steep       | false               | "--length 30ft --width 20ft --pitch 1 --east 24"
     | "The east face is so much steeper than the south face that its longest jack would run into the south face's common before it met the hip."
     | "Bring the two pitches closer, widen --spacing, or use a thinner --rafter."
+
+  // It mustn't blame pitches that are equal.
+  crowded     | false               | "--length 20ft3in --width 20ft --pitch 6 --spacing 3-1/2 --rafter 3-1/2"
+    | "The rafters are so close together that the north face's longest jack would run into the west face's common before it met the hip."
+    | "Widen --spacing, or use a thinner --rafter."
 }
 
 test "an impossible roof gets a reason and advice, and no list" with scenarios {
   with_tool(() => {
     for roof in Refused.all {
-      expect run_command("--length 30ft --width 20ft {roof.arguments}") == CommandResult {
-        exit_code: 1,
-        stderr: "hiproof: this roof can't be framed.\n{roof.reason}\n{roof.advice}\n",
-      }
-    }
-  })
-}
+      explanation = "hiproof: this roof can't be framed.\n{roof.reason}\n{roof.advice}\n"
+      stderr = if roof.fits_if_level { explanation + overhang_advice } else { explanation }
+      expect run_command(roof.arguments) == CommandResult { exit_code: 1, stderr }
 
-test "a refusal doesn't blame pitches that are equal" with scenarios {
-  with_tool(() => {
-    run = run_command("--length 20ft3in --width 20ft --pitch 6 --spacing 3-1/2 --rafter 3-1/2")
-    expect run == CommandResult {
-      exit_code: 1,
-      stderr: "hiproof: this roof can't be framed.\n"
-        + "The rafters are so close together that the north face's longest jack would run into "
-        + "the west face's common before it met the hip.\n"
-        + "Widen --spacing, or use a thinner --rafter.\n",
-    }
-  })
-}
-
-test "a refusal doesn't say that rafters would overlap on their own thickness" with scenarios {
-  with_tool(() => {
-    run = run_command("--length 30ft --width 20ft --pitch 6 --spacing 1.49")
-    expect run == CommandResult {
-      exit_code: 1,
-      stderr: "hiproof: this roof can't be framed.\n"
-        + "Rafters that are 1 1/2\" thick would overlap on centers just under that.\n"
-        + "Widen --spacing, or use a thinner --rafter.\n",
+      level = run_command(roof.arguments.replace(" --even-overhang", ""))
+      expect level.exit_code == if roof.fits_if_level { 0 } else { 1 }
     }
   })
 }
@@ -396,42 +407,25 @@ test "--even-overhang changes no list or refusal if no plate needs raising" with
   })
 }
 
-test "--even-overhang takes no value, and is only given once" with scenarios {
+const both_flags: List<Text> = ["--even-overhang", "--equal-bays"]
+
+test "a flag takes no value" with scenarios {
   with_tool(() => {
-    for extra in ["=yes", " 12", " --even-overhang"] {
-      run = run_command("--length 10ft --width 8ft --pitch 8 --even-overhang{extra}")
-      expect (run.exit_code, run.stdout) == (2, "")
+    for flag in both_flags {
+      for value in ["=yes", " 3", " 12"] {
+        run = run_command("--length 12ft --width 8ft --pitch 8 {flag}{value}")
+        expect (run.exit_code, run.stdout) == (2, "")
+      }
     }
   })
 }
 
-const overhang_advice: Text = "It could be framed with a shorter --overhang, or without "
-  + "--even-overhang, so that only the steeper faces get less.\n"
-
-table RefusedRaised | arguments: Str | reason: Str | advice: Str {
-  outside           | "--width 6ft --pitch 4 --east 12"
-    | `The east face reaches the peak 4" outside its wall, so its rafters have nothing to sit on.`
-    | "Shorten --overhang, or lower the east pitch."
-  over              | "--width 8ft --pitch 3 --east 9"
-    | "The east face reaches the peak right over its wall, so its rafters have nothing to sit on."
-    | "Shorten --overhang, or lower the east pitch."
-  common            | "--width 8ft3in --pitch 4 --east 12"
-    | `The east face reaches the peak so near its wall that the north face's first common is centered 1/2" from their corner. It has to be more than 3/4" away for all of it to cross the north wall.`
-    | "Shorten --overhang, lower the east pitch, or use a thinner --rafter."
-  hip               | "--width 20in --pitch 9 --east 12 --hip 2-1/2"
-    | `The east face is steeper than the south face, which moves their hip along its wall. Its first common is centered 10" from their corner, and has to be more than 10 1/4" away for the hip to cross the wall beside it.`
-    | "Shorten --overhang, lower the east pitch, or use a thinner --hip or --rafter."
-}
-
-test "a refusal names --even-overhang if the roof could be framed without it" with scenarios {
+test "a flag that's given twice is named" with scenarios {
   with_tool(() => {
-    for roof in RefusedRaised.all {
-      level = "--length 20ft --overhang 24 {roof.arguments}"
-      expect run_command(level).exit_code == 0
-      expect run_command("{level} --even-overhang") == CommandResult {
-        exit_code: 1,
-        stderr: "hiproof: this roof can't be framed.\n{roof.reason}\n{roof.advice}\n"
-          + overhang_advice,
+    for flag in both_flags {
+      for given in [flag, both_flags.join(" ")] {
+        expect run_command("--length 12ft --width 8ft --pitch 8 {given} {flag}")
+          == bad_option("{flag} was given twice (see --help)")
       }
     }
   })
@@ -444,22 +438,6 @@ test "a refusal suggests a shorter overhang, even if it blames something else" w
     run = run_command("{roof} --overhang 16")
     expect run.exit_code == 1 and run.stderr.ends_with("--hip or --rafter.\n{overhang_advice}")
     expect run_command("{roof} --overhang 10").exit_code == 0
-  })
-}
-
-test "a refusal doesn't name --even-overhang if leaving it out wouldn't help" with scenarios {
-  with_tool(() => {
-    // On level plates, this roof is only refused for a jack, which is the last thing that's tried.
-    run = run_command(
-      "--length 30ft --width 20ft --pitch 1 --east 24 --overhang 24 --even-overhang"
-    )
-    expect run == CommandResult {
-      exit_code: 1,
-      stderr: "hiproof: this roof can't be framed.\n"
-        + "The east face reaches the peak 1' 6\" outside its wall, so its rafters have nothing to "
-        + "sit on.\n"
-        + "Shorten --overhang, or lower the east pitch.\n",
-    }
   })
 }
 
@@ -520,21 +498,6 @@ test "--equal-bays changes nothing if there's nothing to spread, or no room to" 
       plain = "{roof} --width 8ft --pitch 8"
       expect list_for("{plain} --equal-bays") == list_for(plain)
     }
-  })
-}
-
-test "--equal-bays takes no value, and is only given once" with scenarios {
-  with_tool(() => {
-    roof = "--length 12ft --width 8ft --pitch 8 --equal-bays"
-    for extra in ["=yes", " 3", " --equal-bays"] {
-      run = run_command("{roof}{extra}")
-      expect (run.exit_code, run.stdout) == (2, "")
-    }
-
-    expect run_command("{roof} --equal-bays")
-      == bad_option("--equal-bays was given twice (see --help)")
-    expect run_command("{roof} --even-overhang --even-overhang")
-      == bad_option("--even-overhang was given twice (see --help)")
   })
 }
 
