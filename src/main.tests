@@ -17,6 +17,58 @@ fn bad_option(message: Str) -> CommandResult {
   CommandResult { exit_code: 2, stderr: "hiproof: {message}\n" }
 }
 
+// ---- Options ----
+
+test "each timber takes its own option" with scenarios {
+  with_tool(() => {
+    list =
+      list_for("--length 20ft --width 12ft --pitch 7.5 --spacing 2ft --rafter 2 --hip 4 --ridge 1")
+    expect list.contains(`Rafters are 2" thick, on 2' 0" centers.`)
+    expect list.contains(`Cut the 1" ridge board 8' 2" long.`)
+    expect list.contains(`NORTH-EAST HIP  4" thick`)
+    expect list.contains(`WEST FACE  7.5 in 12, overhang 0"`)
+  })
+}
+
+test "a bad option is named" with scenarios {
+  with_tool(() => {
+    expect run_command("--length 30 --width 20ft --pitch 6")
+      == bad_option("--length 30 needs a unit, as in 24ft, 24ft6in or 294in")
+    expect run_command("--length 30ft --width 20ft --pitch 6 --hip 0")
+      == bad_option(`--hip 0 has to be at least 1/16"`)
+    expect run_command("--length 30ft --width 20ft --north 6 --south 6 --east 9")
+      == bad_option("the west face needs a pitch. Give --west or --pitch")
+    expect run_command("--length 30ft --width 20ft --pitch 6 --pitch 9").exit_code == 2
+    expect run_command("").exit_code == 2
+  })
+}
+
+const both_flags: List<Text> = ["--even-overhang", "--equal-bays"]
+
+test "a flag takes no value" with scenarios {
+  with_tool(() => {
+    for flag in both_flags {
+      for value in ["=yes", " 3", " 12"] {
+        run = run_command("--length 12ft --width 8ft --pitch 8 {flag}{value}")
+        expect (run.exit_code, run.stdout) == (2, "")
+      }
+    }
+  })
+}
+
+test "a flag that's given twice is named" with scenarios {
+  with_tool(() => {
+    for flag in both_flags {
+      for given in [flag, both_flags.join(" ")] {
+        expect run_command("--length 12ft --width 8ft --pitch 8 {given} {flag}")
+          == bad_option("{flag} was given twice (see --help)")
+      }
+    }
+  })
+}
+
+// ---- The list ----
+
 test "the whole list, for a roof of unequal pitches" with scenarios {
   with_tool(() => {
     list =
@@ -36,14 +88,10 @@ test "the whole list, for a ridge from south to north and hips with one cut" wit
   })
 }
 
-test "each timber takes its own option" with scenarios {
+test "the whole list, for an even overhang on plates at three heights" with scenarios {
   with_tool(() => {
-    list =
-      list_for("--length 20ft --width 12ft --pitch 7.5 --spacing 2ft --rafter 2 --hip 4 --ridge 1")
-    expect list.contains(`Rafters are 2" thick, on 2' 0" centers.`)
-    expect list.contains(`Cut the 1" ridge board 8' 2" long.`)
-    expect list.contains(`NORTH-EAST HIP  4" thick`)
-    expect list.contains(`WEST FACE  7.5 in 12, overhang 0"`)
+    roof = "--length 18ft --width 10ft --pitch 6 --north 9 --east 12 --overhang 18 --hip 3"
+    expect list_for("{roof} --even-overhang").bytes == raised
   })
 }
 
@@ -63,79 +111,7 @@ test "the list says when a roof takes an unusual shape" with scenarios {
   })
 }
 
-test "a bad option is named" with scenarios {
-  with_tool(() => {
-    expect run_command("--length 30 --width 20ft --pitch 6")
-      == bad_option("--length 30 needs a unit, as in 24ft, 24ft6in or 294in")
-    expect run_command("--length 30ft --width 20ft --pitch 6 --hip 0")
-      == bad_option(`--hip 0 has to be at least 1/16"`)
-    expect run_command("--length 30ft --width 20ft --north 6 --south 6 --east 9")
-      == bad_option("the west face needs a pitch. Give --west or --pitch")
-    expect run_command("--length 30ft --width 20ft --pitch 6 --pitch 9").exit_code == 2
-    expect run_command("").exit_code == 2
-  })
-}
-
-const overhang_advice: Text = "It could be framed with a shorter --overhang, or without "
-  + "--even-overhang, so that only the steeper faces get less.\n"
-
-// `fits_if_level` is whether the roof could be framed without --even-overhang.
-table Refused | fits_if_level: Bool | arguments: Str | reason: Str | advice: Str {
-  overlap     | false               | "--length 30ft --width 20ft --pitch 6 --spacing 1"
-    | `Rafters that are 1 1/2" thick would overlap on 1" centers.`
-    | "Widen --spacing, or use a thinner --rafter."
-
-  // It mustn't say that rafters would overlap on their own thickness.
-  barely      | false               | "--length 30ft --width 20ft --pitch 6 --spacing 1.49"
-    | `Rafters that are 1 1/2" thick would overlap on centers just under that.`
-    | "Widen --spacing, or use a thinner --rafter."
-  outside     | true                | "--length 20ft --width 6ft --pitch 4 --east 12 --overhang 24 --even-overhang"
-    | `The east face reaches the peak 4" outside its wall, so its rafters have nothing to sit on.`
-    | "Shorten --overhang, or lower the east pitch."
-
-  // On level plates, this roof is only refused for a jack, which is the last thing that's tried.
-  far_outside | false
-    | "--length 30ft --width 20ft --pitch 1 --east 24 --overhang 24 --even-overhang"
-    | `The east face reaches the peak 1' 6" outside its wall, so its rafters have nothing to sit on.`
-    | "Shorten --overhang, or lower the east pitch."
-  over        | true                | "--length 20ft --width 8ft --pitch 3 --east 9 --overhang 24 --even-overhang"
-    | "The east face reaches the peak right over its wall, so its rafters have nothing to sit on."
-    | "Shorten --overhang, or lower the east pitch."
-  ridge       | false               | "--length 30ft --width 20ft --pitch 6 --north 240 --south 0.5"
-    | `The north face reaches the peak only 1/2" in from its wall, so the ridge board leaves no room for its rafters.`
-    | "Lower the north pitch, raise the one opposite, or use a thinner --ridge."
-  common      | true                | "--length 20ft --width 8ft3in --pitch 4 --east 12 --overhang 24 --even-overhang"
-    | `The east face reaches the peak so near its wall that the north face's first common is centered 1/2" from their corner. It has to be more than 3/4" away for all of it to cross the north wall.`
-    | "Shorten --overhang, lower the east pitch, or use a thinner --rafter."
-  moved       | true
-    | "--length 20ft --width 20in --pitch 9 --east 12 --hip 2-1/2 --overhang 24 --even-overhang"
-    | `The east face is steeper than the south face, which moves their hip along its wall. Its first common is centered 10" from their corner, and has to be more than 10 1/4" away for the hip to cross the wall beside it.`
-    | "Shorten --overhang, lower the east pitch, or use a thinner --hip or --rafter."
-  hip         | false               | "--length 30ft --width 20ft --pitch 1 --east 60"
-    | `The east face reaches the peak so soon that the north face's first common is centered 2" from their corner. It has to be more than 2 1/4" away for the hip to cross the wall beside it.`
-    | "Lower the east pitch, or use a thinner --hip or --rafter."
-  steep       | false               | "--length 30ft --width 20ft --pitch 1 --east 24"
-    | "The east face is so much steeper than the south face that its longest jack would run into the south face's common before it met the hip."
-    | "Bring the two pitches closer, widen --spacing, or use a thinner --rafter."
-
-  // It mustn't blame pitches that are equal.
-  crowded     | false               | "--length 20ft3in --width 20ft --pitch 6 --spacing 3-1/2 --rafter 3-1/2"
-    | "The rafters are so close together that the north face's longest jack would run into the west face's common before it met the hip."
-    | "Widen --spacing, or use a thinner --rafter."
-}
-
-test "an impossible roof gets a reason and advice, and no list" with scenarios {
-  with_tool(() => {
-    for roof in Refused.all {
-      explanation = "hiproof: this roof can't be framed.\n{roof.reason}\n{roof.advice}\n"
-      stderr = if roof.fits_if_level { explanation + overhang_advice } else { explanation }
-      expect run_command(roof.arguments) == CommandResult { exit_code: 1, stderr }
-
-      level = run_command(roof.arguments.replace(" --even-overhang", ""))
-      expect level.exit_code == if roof.fits_if_level { 0 } else { 1 }
-    }
-  })
-}
+// ---- Setting and trimming at the ridge ----
 
 // The lines under AT THE RIDGE, without their indent.
 fn at_the_ridge(arguments: Str) -> Text {
@@ -267,35 +243,7 @@ test "a trim is listed from just over a 32nd of an inch" with scenarios {
   })
 }
 
-test "the whole list, for an even overhang on plates at three heights" with scenarios {
-  with_tool(() => {
-    roof = "--length 18ft --width 10ft --pitch 6 --north 9 --east 12 --overhang 18 --hip 3"
-    expect list_for("{roof} --even-overhang").bytes == raised
-  })
-}
-
-test "the key defers to a hip's seat line on raised plates, even if no hip has one" with scenarios {
-  with_tool(() => {
-    list = list_for("--length 12ft --width 8ft --pitch 8 --east 8.02 --overhang 6 --even-overhang")
-    expect list.contains("from the eaves' corner") and not list.contains("  It sits on")
-    expect list.contains(`A hip's "It sits on" line overrides that height.`)
-  })
-}
-
-test "the key says how to cut a raised plate's end, and only on raised plates" with scenarios {
-  with_tool(() => {
-    roof = "--length 20ft --width 15ft --pitch 6 --east 10 --west 10 --overhang 12"
-    ending = """
-      from the eaves' corner up to the ridge.
-        plate     A raised plate's marks are at the outside of the wall. Beside a shallower face, cut
-                  its end flush with the hip's side on that face, not square, to clear the jacks there.
-        trim      Measured plumb, at the corner that stands furthest above the face.
-
-      """
-    expect list_for("{roof} --even-overhang").ends_with(ending)
-    expect not list_for(roof).contains("raised plate")
-  })
-}
+// ---- An even overhang ----
 
 // What a list says of the ridge's direction, the plates and the north-east hip's seat.
 fn about_plates(arguments: Str) -> Text {
@@ -394,6 +342,29 @@ test "a hip with one cut sits on a raised plate" with scenarios {
   })
 }
 
+test "the key defers to a hip's seat line on raised plates, even if no hip has one" with scenarios {
+  with_tool(() => {
+    list = list_for("--length 12ft --width 8ft --pitch 8 --east 8.02 --overhang 6 --even-overhang")
+    expect list.contains("from the eaves' corner") and not list.contains("  It sits on")
+    expect list.contains(`A hip's "It sits on" line overrides that height.`)
+  })
+}
+
+test "the key says how to cut a raised plate's end, and only on raised plates" with scenarios {
+  with_tool(() => {
+    roof = "--length 20ft --width 15ft --pitch 6 --east 10 --west 10 --overhang 12"
+    ending = """
+      from the eaves' corner up to the ridge.
+        plate     A raised plate's marks are at the outside of the wall. Beside a shallower face, cut
+                  its end flush with the hip's side on that face, not square, to clear the jacks there.
+        trim      Measured plumb, at the corner that stands furthest above the face.
+
+      """
+    expect list_for("{roof} --even-overhang").ends_with(ending)
+    expect not list_for(roof).contains("raised plate")
+  })
+}
+
 test "--even-overhang changes no list or refusal if no plate needs raising" with scenarios {
   with_tool(() => {
     for roof in [
@@ -407,39 +378,7 @@ test "--even-overhang changes no list or refusal if no plate needs raising" with
   })
 }
 
-const both_flags: List<Text> = ["--even-overhang", "--equal-bays"]
-
-test "a flag takes no value" with scenarios {
-  with_tool(() => {
-    for flag in both_flags {
-      for value in ["=yes", " 3", " 12"] {
-        run = run_command("--length 12ft --width 8ft --pitch 8 {flag}{value}")
-        expect (run.exit_code, run.stdout) == (2, "")
-      }
-    }
-  })
-}
-
-test "a flag that's given twice is named" with scenarios {
-  with_tool(() => {
-    for flag in both_flags {
-      for given in [flag, both_flags.join(" ")] {
-        expect run_command("--length 12ft --width 8ft --pitch 8 {given} {flag}")
-          == bad_option("{flag} was given twice (see --help)")
-      }
-    }
-  })
-}
-
-test "a refusal suggests a shorter overhang, even if it blames something else" with scenarios {
-  with_tool(() => {
-    roof = "--length 4ft6 --width 24ft --north 12 --east 12 --south 8 --west 3 "
-      + "--spacing 24 --rafter 3.5 --hip 3.5 --even-overhang"
-    run = run_command("{roof} --overhang 16")
-    expect run.exit_code == 1 and run.stderr.ends_with("--hip or --rafter.\n{overhang_advice}")
-    expect run_command("{roof} --overhang 10").exit_code == 0
-  })
-}
+// ---- Equal bays ----
 
 // What a list says between the ridge's direction and its board, and the first side face's marks.
 fn about_bays(arguments: Str) -> Text {
@@ -501,6 +440,89 @@ test "--equal-bays changes nothing if there's nothing to spread, or no room to" 
   })
 }
 
+// ---- Refusals ----
+
+const overhang_advice: Text = "It could be framed with a shorter --overhang, or without "
+  + "--even-overhang, so that only the steeper faces get less.\n"
+
+// `fits_if_level` is whether the roof could be framed without --even-overhang.
+table Refused | fits_if_level: Bool | arguments: Str | reason: Str | advice: Str {
+  overlap     | false               | "--length 30ft --width 20ft --pitch 6 --spacing 1"
+    | `Rafters that are 1 1/2" thick would overlap on 1" centers.`
+    | "Widen --spacing, or use a thinner --rafter."
+
+  // It mustn't say that rafters would overlap on their own thickness.
+  barely      | false               | "--length 30ft --width 20ft --pitch 6 --spacing 1.49"
+    | `Rafters that are 1 1/2" thick would overlap on centers just under that.`
+    | "Widen --spacing, or use a thinner --rafter."
+  outside     | true                | "--length 20ft --width 6ft --pitch 4 --east 12 --overhang 24 --even-overhang"
+    | `The east face reaches the peak 4" outside its wall, so its rafters have nothing to sit on.`
+    | "Shorten --overhang, or lower the east pitch."
+
+  // On level plates, this roof is only refused for a jack, which is the last thing that's tried.
+  far_outside | false
+    | "--length 30ft --width 20ft --pitch 1 --east 24 --overhang 24 --even-overhang"
+    | `The east face reaches the peak 1' 6" outside its wall, so its rafters have nothing to sit on.`
+    | "Shorten --overhang, or lower the east pitch."
+  over        | true                | "--length 20ft --width 8ft --pitch 3 --east 9 --overhang 24 --even-overhang"
+    | "The east face reaches the peak right over its wall, so its rafters have nothing to sit on."
+    | "Shorten --overhang, or lower the east pitch."
+  ridge       | false               | "--length 30ft --width 20ft --pitch 6 --north 240 --south 0.5"
+    | `The north face reaches the peak only 1/2" in from its wall, so the ridge board leaves no room for its rafters.`
+    | "Lower the north pitch, raise the one opposite, or use a thinner --ridge."
+  common      | true                | "--length 20ft --width 8ft3in --pitch 4 --east 12 --overhang 24 --even-overhang"
+    | `The east face reaches the peak so near its wall that the north face's first common is centered 1/2" from their corner. It has to be more than 3/4" away for all of it to cross the north wall.`
+    | "Shorten --overhang, lower the east pitch, or use a thinner --rafter."
+  moved       | true
+    | "--length 20ft --width 20in --pitch 9 --east 12 --hip 2-1/2 --overhang 24 --even-overhang"
+    | `The east face is steeper than the south face, which moves their hip along its wall. Its first common is centered 10" from their corner, and has to be more than 10 1/4" away for the hip to cross the wall beside it.`
+    | "Shorten --overhang, lower the east pitch, or use a thinner --hip or --rafter."
+  hip         | false               | "--length 30ft --width 20ft --pitch 1 --east 60"
+    | `The east face reaches the peak so soon that the north face's first common is centered 2" from their corner. It has to be more than 2 1/4" away for the hip to cross the wall beside it.`
+    | "Lower the east pitch, or use a thinner --hip or --rafter."
+  steep       | false               | "--length 30ft --width 20ft --pitch 1 --east 24"
+    | "The east face is so much steeper than the south face that its longest jack would run into the south face's common before it met the hip."
+    | "Bring the two pitches closer, widen --spacing, or use a thinner --rafter."
+
+  // It mustn't blame pitches that are equal.
+  crowded     | false               | "--length 20ft3in --width 20ft --pitch 6 --spacing 3-1/2 --rafter 3-1/2"
+    | "The rafters are so close together that the north face's longest jack would run into the west face's common before it met the hip."
+    | "Widen --spacing, or use a thinner --rafter."
+}
+
+test "an impossible roof gets a reason and advice, and no list" with scenarios {
+  with_tool(() => {
+    for roof in Refused.all {
+      explanation = "hiproof: this roof can't be framed.\n{roof.reason}\n{roof.advice}\n"
+      stderr = if roof.fits_if_level { explanation + overhang_advice } else { explanation }
+      expect run_command(roof.arguments) == CommandResult { exit_code: 1, stderr }
+
+      level = run_command(roof.arguments.replace(" --even-overhang", ""))
+      expect level.exit_code == if roof.fits_if_level { 0 } else { 1 }
+    }
+  })
+}
+
+test "a refusal suggests a shorter overhang, even if it blames something else" with scenarios {
+  with_tool(() => {
+    roof = "--length 4ft6 --width 24ft --north 12 --east 12 --south 8 --west 3 "
+      + "--spacing 24 --rafter 3.5 --hip 3.5 --even-overhang"
+    run = run_command("{roof} --overhang 16")
+    expect run.exit_code == 1 and run.stderr.ends_with("--hip or --rafter.\n{overhang_advice}")
+    expect run_command("{roof} --overhang 10").exit_code == 0
+  })
+}
+
+// The common is centered just where it's needed, 3 9/32" from the corner.
+test "a refusal's figures agree with it when they're halfway between sixteenths" with scenarios {
+  with_tool(() => {
+    run = run_command("--length 20ft --width 8.75in --pitch 6 --west 8 --rafter 1-9/16 --hip 3-1/8")
+    expect run.stderr.contains(`centered 3 1/4" from their corner. It has to be more than 3 1/4"`)
+  })
+}
+
+// ---- Roofs that are exactly on a rule's edge ----
+
 test "a ridge board or a hip's top cut that's exactly at a wall is refused" with scenarios {
   with_tool(() => {
     for (roof, width, narrower, advice) in [
@@ -514,14 +536,6 @@ test "a ridge board or a hip's top cut that's exactly at a wall is refused" with
 
     expect list_for("--length 20ft --width 2ft7 --pitch 1 --north 10 --ridge 5.5")
       .contains(`13 commons: length 1/16", heel 1/16"`)
-  })
-}
-
-// The common is centered just where it's needed, 3 9/32" from the corner.
-test "a refusal's figures agree with it when they're halfway between sixteenths" with scenarios {
-  with_tool(() => {
-    run = run_command("--length 20ft --width 8.75in --pitch 6 --west 8 --rafter 1-9/16 --hip 3-1/8")
-    expect run.stderr.contains(`centered 3 1/4" from their corner. It has to be more than 3 1/4"`)
   })
 }
 
