@@ -4,6 +4,10 @@ import server/scenarios { CommandResult, run_command }
 const unequal: [u8] = embed "../test/unequal.txt"
 const one_cut: [u8] = embed "../test/one_cut.txt"
 const raised: [u8] = embed "../test/raised.txt"
+const tape_marks: [u8] = embed "../test/tape_marks.txt"
+const wide_bay: [u8] = embed "../test/wide_bay.txt"
+const no_seat: [u8] = embed "../test/no_seat.txt"
+const two_cuts: [u8] = embed "../test/two_cuts.txt"
 
 fn with_tool(scene: fn()) { scenarios.run(main, autostart: false, scene) }
 
@@ -30,12 +34,22 @@ test "each timber takes its own option" with scenarios {
   })
 }
 
+test "the whole list, for lengths with marks for feet and inches" with scenarios {
+  with_tool(() => {
+    list = list_for(`--length 12\'-0\ 1/2\" --width 8\' --pitch 7-1/4:12 --overhang 1ft2in`)
+    expect list.bytes == tape_marks
+  })
+}
+
 test "a bad option is named" with scenarios {
   with_tool(() => {
     expect run_command("--length 30 --width 20ft --pitch 6")
       == bad_option("--length 30 needs a unit, as in 24ft, 24ft6in or 294in")
     expect run_command("--length 30ft --width 20ft --pitch 6 --hip 0")
       == bad_option(`--hip 0 has to be at least 1/16"`)
+    expect run_command("--length 12ft --width 8ft --pitch 1/4") == bad_option(
+      "--pitch 1/4 isn't a pitch. Write the inches of rise in a foot, like 6, 7.5 or 6/12"
+    )
     expect run_command("--length 30ft --width 20ft --north 6 --south 6 --east 9")
       == bad_option("the west face needs a pitch. Give --west or --pitch")
     expect run_command("--length 30ft --width 20ft --pitch 6 --pitch 9").exit_code == 2
@@ -440,6 +454,13 @@ test "--equal-bays changes nothing if there's nothing to spread, or no room to" 
   })
 }
 
+test "the whole list, for a bay that's too wide, but has no room for a common" with scenarios {
+  with_tool(() => {
+    list = list_for("--length 3ft10 --width 3ft --pitch 6 --rafter 5.5 --spacing 8 --equal-bays")
+    expect list.bytes == wide_bay
+  })
+}
+
 // ---- Refusals ----
 
 const overhang_advice: Text = "It could be framed with a shorter --overhang, or without "
@@ -575,6 +596,13 @@ test "a jack whose long point is exactly over the wall's outside has no seat" wi
   })
 }
 
+test "the whole list, for jacks whose long points are exactly over the walls" with scenarios {
+  with_tool(() => {
+    list = list_for("--length 20ft --width 14ft6 --pitch 6 --west 8 --overhang 12 --hip 2.5")
+    expect list.bytes == no_seat
+  })
+}
+
 test "a hip whose side just reaches its own common has two cuts, at any width" with scenarios {
   with_tool(() => {
     for width in ["11ft", "12ft"] {
@@ -582,5 +610,12 @@ test "a hip whose side just reaches its own common has two cuts, at any width" w
       expect list_for("{roof} --hip 1").count("Its top is two cuts") == 4
       expect list_for("{roof} --hip 0.999999").count("Its top is one cut") == 4
     }
+  })
+}
+
+test "the whole list, for hips whose sides just reach their own commons" with scenarios {
+  with_tool(() => {
+    list = list_for("--length 14ft --width 11ft --pitch 3 --east 4 --west 4 --rafter 3.6 --hip 1")
+    expect list.bytes == two_cuts
   })
 }
