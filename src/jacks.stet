@@ -40,7 +40,7 @@ fn Row.jack_at(self, center: Position) -> Jack {
 }
 
 // Whether a jack at `center` has its short point above the eave.
-fn Row.has_room_at(self, center: Position) -> Bool {
+fn Row.is_above_eave(self, center: Position) -> Bool {
   is_past(@side.run_at(center - @thickness / 2.0) + @overhang, 0.0)
 }
 
@@ -65,7 +65,7 @@ pub fn Row.jacks(self, common: Position, spacing: Thickness) -> List<Jack> {
     proof a_jack_fits(self, jack.center)
     proof a_heel_has_a_plate(self, jack.center)
     proof no_room_without_wood(self, jack.center, last_center(jacks, common) - spacing)
-    if not @has_room_at(jack.center) { return jacks }
+    if not @is_above_eave(jack.center) { return jacks }
     jacks.push(jack)
   }
 }

@@ -1,4 +1,5 @@
-// The lemmas about a face's heights.
+// The lemmas for the claims on a framed roof: the heights of its ridge board and eaves, and the
+// ranges of its hips' measurements. The last one shows what equal bays leave as it was.
 
 part of framing
 

@@ -16,14 +16,14 @@ proof fn one_bay_on(common: Position, spacing: Thickness, bays: Int) {
 proof fn no_room_without_wood(row: Row, center: Position, nearly: F64) {
   require (nearly - center).abs() <= 1e-9
 
-  claim if not row.has_room_at(center) {
+  claim if not row.is_above_eave(center) {
     row.clearance(nearly - row.thickness / 2.0, -row.overhang) <= 0.001
   }
 
   spec x = center - row.thickness / 2.0
   spec near_x = nearly - row.thickness / 2.0
   spec run = row.side.run_at(x)
-  if not row.has_room_at(center) {
+  if not row.is_above_eave(center) {
     prove run + row.overhang <= 1e-9
     run_reaches_the_side(row, x)
     prove row.side.slope * run - row.side.slope * -row.overhang <= 1e-7
