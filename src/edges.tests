@@ -21,7 +21,6 @@ fn answer_for(reason: Impossible) -> Answer {
       | :hip_is_too_far_along(face, neighbor, _, _) => :no_corner(face, neighbor)
     :jack_misses_hip(face, neighbor) | :jack_is_crowded(face, neighbor) =>
       :jack_hits_common(face, neighbor)
-    :only_on_raised_plates(cause) => answer_for(cause)
   }
 }
 
@@ -40,7 +39,7 @@ fn corner_given(framing: Framing, face: Face, neighbor: Face) -> CornerAnswer {
 }
 
 fn answer_given(roof: Roof) -> Answer {
-  framing = frame(roof) catch reason { return answer_for(reason) }
+  framing = frame(roof) catch refusal { return answer_for(refusal.reason) }
   :listed(exact.corners.map(((face, neighbor)) => corner_given(framing, face, neighbor)))
 }
 

@@ -27,8 +27,8 @@ fn keep_ends(edit centers: List<F64>) {
 // the list says that they're equal.
 fn try_to_spread(roof: Roof) -> Bool {
   spread_roof = Roof { ..roof, equal_bays: true }
-  plain = frame(roof) catch reason {
-    expect try_to_build(spread_roof) == reason
+  plain = frame(roof) catch refusal {
+    expect try_to_build(spread_roof) == refusal
     return false
   }
 

@@ -5,7 +5,7 @@ part soundness, proofs/framing
 
 import ./hip { Side, is_past }
 import ./hip_cuts { Place }
-import ./impossible { Impossible }
+import ./impossible { Impossible, Refusal }
 import ./jacks { Jack }
 import ./ridge { Ridge }
 import ./ridge_joint { Joint, Trim }
@@ -273,14 +273,14 @@ fn fit_together(roof: Roof) -> Framing {
   }
 }
 
-// If so, it fits with a shorter even overhang too. With none, its plates are level, and all that
-// changes on level plates is that it may lose some jacks.
+// Whether a roof that was refused could be framed without its even overhang.
 fn fits_on_level_plates(roof: Roof) -> Bool {
+  if not roof.has_raised_plates() { return false }
   _ = fit_together(Roof { ..roof, even_overhang: false }) catch _ { return false }
   true
 }
 
-// Fails with `Impossible` if the timbers don't fit together.
+// Fails with a `Refusal` if the timbers don't fit together.
 pub fn frame(roof: Roof) -> Framing {
   claim if roof.spacing < roof.rafter_thickness { fails }
 
@@ -330,11 +330,7 @@ pub fn frame(roof: Roof) -> Framing {
   }
 
   proof sides_are_in_range(roof)
-  fit_together(roof) catch cause {
-    if roof.has_raised_plates() and fits_on_level_plates(roof) {
-      fail Impossible.only_on_raised_plates(cause)
-    }
-
-    fail cause
+  fit_together(roof) catch reason {
+    fail Refusal { reason, fits_on_level_plates: fits_on_level_plates(roof) }
   }
 }

@@ -51,36 +51,46 @@ test "a pyramid has one common on each face, and a block for a ridge" {
 test "rafters may touch, but not overlap" {
   house = plain_roof(360, 240, sides: 6, ends: 6)
   expect frame(Roof { ..house, spacing: 1.5 }).of(:north).commons.centers.size == 81
-  expect frame(Roof { ..house, spacing: 1.499999 }) fails Impossible.rafters_overlap(_, _)
+  expect frame(Roof { ..house, spacing: 1.499999 }) fails Refusal {
+    reason: :rafters_overlap(_, _),
+    fits_on_level_plates: false,
+  }
 }
 
 test "a face that the ridge board would cover is refused" {
   pitches = Pitches { north: 240, east: 6, south: 0.5, west: 6 }
-  expect frame(Roof { ..plain_roof(360, 240, 6, 6), pitches }) fails Impossible.ridge_over_wall(
-    :north, _,
-  )
+  expect frame(Roof { ..plain_roof(360, 240, 6, 6), pitches }) fails Refusal {
+    reason: :ridge_over_wall(:north, _),
+    fits_on_level_plates: false,
+  }
 }
 
 test "a corner with no room for its hip is refused" {
-  expect frame(plain_roof(360, 240, sides: 1, ends: 60)) fails Impossible.no_room_for_hip(
-    :north, :west, _, _,
-  )
+  expect frame(plain_roof(360, 240, sides: 1, ends: 60)) fails Refusal {
+    reason: :no_room_for_hip(:north, :west, _, _),
+    fits_on_level_plates: false,
+  }
 }
 
 // The longest jack on the steep face is 1/24 as far from the apex, up the slope, as it is across
 // it.
 test "a jack that would hit a common is refused, until the spacing is wider" {
   house = plain_roof(360, 240, sides: 1, ends: 24)
-  expect frame(house) fails Impossible.jack_misses_hip(:east, :south)
+  expect frame(house) fails Refusal {
+    reason: :jack_misses_hip(:east, :south),
+    fits_on_level_plates: false,
+  }
+
   expect frame(Roof { ..house, spacing: 24 }).of(:east).corners[0].jacks.size == 4
 }
 
 // The jack's long point stops 1.729" short of the apex, and the common takes up 1.75" of that.
 test "thick rafters on close centers make a jack hit a common at milder pitches" {
   house = Roof { ..plain_roof(360, 240, sides: 3, ends: 18), spacing: 12, rafter_thickness: 3.5 }
-  expect frame(Roof { ..house, hip_thickness: 0.75 }) fails Impossible.jack_misses_hip(
-    :east, :south,
-  )
+  expect frame(Roof { ..house, hip_thickness: 0.75 }) fails Refusal {
+    reason: :jack_misses_hip(:east, :south),
+    fits_on_level_plates: false,
+  }
 }
 
 test "an even overhang raises the steeper faces' plates, between their hips" {
@@ -102,9 +112,10 @@ test "an even overhang changes nothing if there's no overhang, or only one pitch
 
 // The sides climb 20" from the eaves, which the ends do 4" before they reach their walls.
 test "a peak outside the walls is refused" {
-  expect frame(
-    with_even_overhang(plain_roof(120, 72, sides: 4, ends: 12), 24)
-  ) fails Impossible.only_on_raised_plates(:peak_outside_wall(:east, _))
+  expect frame(with_even_overhang(plain_roof(120, 72, sides: 4, ends: 12), 24)) fails Refusal {
+    reason: :peak_outside_wall(:east, _),
+    fits_on_level_plates: true,
+  }
 }
 
 // Each of these puts the first common's side exactly on the building's corner.
@@ -117,9 +128,11 @@ test "a common has to be all on its wall" {
     hip_thickness: 1,
   }
 
-  expect frame(roof) fails Impossible.only_on_raised_plates(
-    :common_misses_wall(:north, :west, _, _)
-  )
+  expect frame(roof) fails Refusal {
+    reason: :common_misses_wall(:north, :west, _, _),
+    fits_on_level_plates: true,
+  }
+
   expect frame(Roof { ..roof, width: width + 0.000001 }).of(:west).commons.heel > 0.0
 }
 
@@ -127,8 +140,10 @@ test "a common has to be all on its wall" {
 test "a hip has to cross the raised wall before it meets that face's common" {
   house = with_even_overhang(plain_roof(120, 12.5, sides: 9, ends: 12), 12)
   roof = Roof { ..house, hip_thickness: 2.5 }
-  expect frame(roof) fails Impossible.only_on_raised_plates(
-    :hip_is_too_far_along(:east, :south, _, _)
-  )
+  expect frame(roof) fails Refusal {
+    reason: :hip_is_too_far_along(:east, :south, _, _),
+    fits_on_level_plates: true,
+  }
+
   expect frame(Roof { ..roof, width: 12.500001 }).hips[0].place.opposite().edge().heel > 0.0
 }

@@ -13,9 +13,24 @@ pub type Impossible =
   | hip_is_too_far_along(face: Face, neighbor: Face, common: F64, needed: F64)
   | jack_misses_hip(face: Face, neighbor: Face)
   | jack_is_crowded(face: Face, neighbor: Face)
-  | only_on_raised_plates(cause: Impossible)  // It could be framed on level ones.
 
-pub fn Impossible.explanation(self) -> Text {
+pub data Refusal {
+  reason: Impossible,
+  fits_on_level_plates: Bool,  // whether it could be framed without --even-overhang
+}
+
+pub fn Refusal.explanation(self) -> Text {
+  if not @fits_on_level_plates { return @reason.explanation() }
+
+  // A shorter even overhang would do too. With none, the plates are level, and all that a shorter
+  // overhang changes on level plates is that the roof may lose some jacks.
+  "{@reason.explanation()}\n"
+    + "It could be framed with a shorter --overhang, or without --even-overhang, so that only "
+    + "the steeper faces get less."
+}
+
+// One line says what's wrong, and the next says what to change.
+fn Impossible.explanation(self) -> Text {
   match self {
     :rafters_overlap(thickness, spacing) => {
       // Rounding can hide the difference between the two.
@@ -57,8 +72,5 @@ pub fn Impossible.explanation(self) -> Text {
       "The rafters are so close together that the {face.name} face's longest jack would run into "
         + "the {neighbor.name} face's common before it met the hip.\n"
         + "Widen --spacing, or use a thinner --rafter."
-    :only_on_raised_plates(cause) => "{cause.explanation()}\n"
-      + "It could be framed with a shorter --overhang, or without --even-overhang, so that only "
-      + "the steeper faces get less."
   }
 }

@@ -126,8 +126,8 @@ fn main() -> u8 {
 
   // A roof that can't be framed gets its explanation, and an exit code that says so.
   claim every framing.frame(_) failed _ { result == 1 }
-  claim after framing.frame(_) failed reason {
-    any io.print_error(message) returned _ { message.ends_with(reason.explanation()) }
+  claim after framing.frame(_) failed refusal {
+    any io.print_error(message) returned _ { message.ends_with(refusal.explanation()) }
   }
 
   // A roof that's framed gets its list, and the exit code says whether that was written.
@@ -158,8 +158,8 @@ fn main() -> u8 {
     return 2
   }
 
-  framed = framing.frame(roof) catch reason {
-    io.print_error("hiproof: this roof can't be framed.\n{reason.explanation()}")
+  framed = framing.frame(roof) catch refusal {
+    io.print_error("hiproof: this roof can't be framed.\n{refusal.explanation()}")
     return 1
   }
 

@@ -3,7 +3,7 @@
 
 import ./framing { frame }
 import ./geometry { is_close, rounds_to, tolerance }
-import ./impossible { Impossible }
+import ./impossible { Impossible, Refusal }
 import ./roof { Face, Roof }
 import ./sheet { blanks_in, face_named, inches_in }
 import ./surface { height_in, meeting_height, opposite_of, peak_of, run_to, slope_of }
@@ -52,7 +52,6 @@ fn check_reason(roof: Roof, reason: Impossible) {
       run = (long_edge - hip_crossing(roof, face, neighbor)) * turn.tan()
       expect run > first_common(roof, neighbor, face) - half_rafter - tolerance
     }
-    :only_on_raised_plates(cause) => check_reason(roof, cause)
   }
 }
 
@@ -122,7 +121,7 @@ fn check_explanation(roof: Roof, explanation: Str) {
   expect advice.contains("pitch") == (cause is not :overlap | :barely | :crowded)
 }
 
-pub fn check_refusal(roof: Roof, reason: Impossible) {
-  check_reason(roof, reason)
-  check_explanation(roof, reason.explanation())
+pub fn check_refusal(roof: Roof, refusal: Refusal) {
+  check_reason(roof, refusal.reason)
+  check_explanation(roof, refusal.explanation())
 }

@@ -41,9 +41,9 @@ test "at the limits of every measurement, a roof is listed or explained without 
     even_overhang: each(false, true),
   }
 
-  framed = framing.frame(roof) catch reason {
-    lines = if roof.even_overhang and reason is :only_on_raised_plates(_) { 3 } else { 2 }
-    expect reason.explanation().lines().size == lines
+  framed = framing.frame(roof) catch refusal {
+    lines = if roof.even_overhang and refusal.fits_on_level_plates { 3 } else { 2 }
+    expect refusal.explanation().lines().size == lines
     return
   }
 

@@ -6,32 +6,28 @@ import ./assembly { assemble }
 import ./examples { plain_roof, with_even_overhang }
 import ./framing { frame }
 import ./generators { crowded_roof, draw, wild_roof }
-import ./impossible { Impossible }
+import ./impossible { Refusal }
 import ./measure { Inches }
 import ./reasons { check_refusal }
 import ./roof { Pitches, Roof }
 import ./sheet { Sheet }
 
 // Assembles a roof, or else checks why it was refused and returns that.
-pub fn try_to_build(roof: Roof) -> Impossible? {
-  framing = frame(roof) catch reason {
-    check_refusal(roof, reason)
-    return reason
+pub fn try_to_build(roof: Roof) -> Refusal? {
+  framing = frame(roof) catch refusal {
+    check_refusal(roof, refusal)
+    return refusal
   }
 
   assemble(roof, Sheet.of(roof, framing))
   none
 }
 
-// Builds a roof with an even overhang, or returns what prevents that.
-fn try_to_raise(roof: Roof) -> Impossible? {
-  reason = try try_to_build(Roof { ..roof, even_overhang: true })
-  if reason is :only_on_raised_plates(cause) { cause } else { reason }
-}
+fn try_to_raise(roof: Roof) -> Refusal? { try_to_build(Roof { ..roof, even_overhang: true }) }
 
 fn build_ordinary(roof: Roof) {
-  if try_to_build(roof) is some(reason) {
-    expect reason is :jack_misses_hip(face, neighbor)
+  if try_to_build(roof) is some(refusal) {
+    expect refusal.reason is :jack_misses_hip(face, neighbor)
       and roof.pitch(face) > roof.pitch(neighbor) * 4
   }
 }
@@ -62,7 +58,7 @@ test "an ordinary roof goes together, and is only refused for very unequal pitch
   }
 
   build_ordinary(roof)
-  _ = try_to_build(Roof { ..roof, even_overhang: true })
+  _ = try_to_raise(roof)
 }
 
 test "the roof that's listed in test/one_cut.txt goes together" {
@@ -139,17 +135,17 @@ test "a wild or crowded roof goes together on raised plates, or is rightly refus
 }
 
 test "wild roofs meet every refusal, and many are built, on level plates or raised ones" {
-  (is_raised, count) = each((false, 400), (true, 600))
+  (even_overhang, count) = each((false, 400), (true, 600))
   var rng = random.new(1)
-  roofs = List.filled_by(count, _ => wild_roof(edit rng))
-  reasons = if is_raised { roofs.filter_map(try_to_raise) } else { roofs.filter_map(try_to_build) }
+  roofs = List.filled_by(count, _ => Roof { ..wild_roof(edit rng), even_overhang })
+  reasons = roofs.filter_map(try_to_build).map(refusal => refusal.reason)
   expect roofs.size - reasons.size > 100
   expect reasons.any(reason => reason is :rafters_overlap(_, _))
   expect reasons.any(reason => reason is :ridge_over_wall(_, _))
   expect reasons.any(reason => reason is :no_room_for_hip(_, _, _, _))
   expect reasons.any(reason => reason is :jack_misses_hip(_, _))
   expect reasons.any(reason => reason is :jack_is_crowded(_, _))
-  if is_raised {
+  if even_overhang {
     expect reasons.any(reason => reason is :peak_outside_wall(_, _))
     expect reasons.any(reason => reason is :common_misses_wall(_, _, _, _))
     expect reasons.any(reason => reason is :hip_is_too_far_along(_, _, _, _))
