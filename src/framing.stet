@@ -1,7 +1,9 @@
 // Puts a whole roof together: the ridge, the rafters of each face and the four hips. Lengths are in
 // inches and angles in radians.
+//
+// refusing.stet decides whether it can be framed, and soundness.stet says what the claims mean.
 
-part soundness, proofs/framing
+part refusing, soundness, proofs/framing
 
 import ./hip { Side, is_past }
 import ./hip_cuts { Place }
@@ -172,80 +174,41 @@ fn Plan.plate(self, face: Face) -> Plate {
   }
 }
 
-// Fails unless a face's first common is all on its wall, and clear of where the hip crosses that.
-fn Plan.check_corner(self, face: Face, neighbor: Face) {
-  claim if succeeds { @clears_corner(face, neighbor) }
-
-  side = @place(face, neighbor).side
-  center = @first_common(face, neighbor)
-  needed = max(side.wall_crossing(), 0.0) + F64(@roof.rafter_thickness) / 2.0
-  if is_past(center, needed) { return }
-
-  // If they're a hair apart, the explanation mustn't round this one up and the other down.
-  common = min(center, needed)
-  if side.misses_own_wall() {
-    fail Impossible.common_misses_wall(face, neighbor, common, needed)
-  }
-
-  if side.step > 0.0 {
-    fail Impossible.hip_is_too_far_along(face, neighbor, common, needed)
-  }
-
-  fail Impossible.no_room_for_hip(face, neighbor, common, needed)
-}
-
-// Fails unless every common and every side of a hip crosses a wall before its top cut.
-fn Plan.check_bearing(self) {
-  claim if succeeds {
-    every face: Face { @crosses_its_walls(face) }
-  }
-
-  for face in Face.all {
-    if not is_past(@run(face), 0.0) { fail Impossible.peak_outside_wall(face, @run(face).abs()) }
-  }
-
-  for face in [@ridge.sides.0, @ridge.sides.1] {
-    if not is_past(@run_to_board(face), 0.0) { fail Impossible.ridge_over_wall(face, @run(face)) }
-  }
-
-  for face in Face.all {
-    for neighbor in [neighbors(face).0, neighbors(face).1] { @check_corner(face, neighbor) }
+fn Plan.row(self, face: Face, neighbor: Face) -> jacks.Row {
+  jacks.Row {
+    side: @place(face, neighbor).side,
+    thickness: F64(@roof.rafter_thickness),
+    overhang: @overhang(face),
   }
 }
 
 fn Plan.corner_jacks(self, face: Face, neighbor: Face) -> CornerJacks {
-  claim if succeeds {
-    result.neighbor == neighbor and @is_sound_row(face, @overhang(face), result)
-  }
+  claim result.neighbor == neighbor, is_seated_row(@roof, face, result)
+  claim if @first_jack_is_clear(face, neighbor) { @is_sound_row(face, @overhang(face), result) }
 
-  claim if succeeds { is_seated_row(@roof, face, result) }
-
-  Place { side, other_stop, .. } = @place(face, neighbor)
-  row = jacks.Row { side, thickness: F64(@roof.rafter_thickness), overhang: @overhang(face) }
+  row = @row(face, neighbor)
   laid_out = row.jacks(@first_common(face, neighbor), F64(@roof.spacing))
-  if laid_out.any(jack => is_past(side.run_at(jack.center + row.thickness / 2.0), other_stop)) {
-    // Between milder pitches, this takes a spacing that's under twice the rafters' thickness.
-    is_much_steeper = @roof.pitch(face) > @roof.pitch(neighbor) * 2
-    if is_much_steeper { fail Impossible.jack_misses_hip(face, neighbor) }
-    fail Impossible.jack_is_crowded(face, neighbor)
-  }
-
+  proof jacks.the_first_is_longest(
+    row,
+    laid_out,
+    @first_common(face, neighbor) - F64(@roof.spacing),
+  )
   CornerJacks { neighbor, cut: row.cut(), jacks: laid_out }
 }
 
 fn Plan.face_framing(self, face: Face) -> FaceFraming {
-  claim if succeeds {
-    result.face == face
-      and result.corners.size == 2
-      and (result.corners[0].neighbor, result.corners[1].neighbor) == neighbors(face)
-      and every row in result.corners { @is_sound_row(face, result.overhang, row) }
+  claim result.face == face, result.corners.size == 2
+  claim (result.corners[0].neighbor, result.corners[1].neighbor) == neighbors(face)
+  claim if @first_jacks_are_clear(face) {
+    every row in result.corners { @is_sound_row(face, result.overhang, row) }
   }
 
-  claim if succeeds { has_level_eave(@roof, @eave_drop(), result) }
-  claim if succeeds { seats_its_jacks(@roof, result) }
-  claim if succeeds and @ridge.is_spread_as_stated() { has_the_listed_bays(@ridge, result) }
+  claim has_level_eave(@roof, @eave_drop(), result)
+  claim seats_its_jacks(@roof, result)
+  claim if @ridge.is_spread_as_stated() { has_the_listed_bays(@ridge, result) }
 
   proof reaches_the_eave(self, face)
+  proof sides_are_in_range(@roof)
   (first, last) = neighbors(face)
   FaceFraming {
     face,
@@ -254,30 +217,6 @@ fn Plan.face_framing(self, face: Face) -> FaceFraming {
     commons: @commons(face),
     corners: [@corner_jacks(face, first), @corner_jacks(face, last)],
   }
-}
-
-fn fit_together(roof: Roof) -> Framing {
-  if roof.spacing < roof.rafter_thickness {
-    fail Impossible.rafters_overlap(F64(roof.rafter_thickness), F64(roof.spacing))
-  }
-
-  plan = Plan { roof, ridge: ridge.find(roof) }
-  plan.check_bearing()
-  Framing {
-    ridge: plan.ridge,
-    board: plan.board(),
-    eave_drop: plan.eave_drop(),
-    faces: Face.all.map(face => plan.face_framing(face)),
-    hips: corners.map(((face, neighbor)) => plan.hip(face, neighbor)),
-    trims: plan.joint().trims(),
-  }
-}
-
-// Whether a roof that was refused could be framed without its even overhang.
-fn fits_on_level_plates(roof: Roof) -> Bool {
-  if not roof.has_raised_plates() { return false }
-  _ = fit_together(Roof { ..roof, even_overhang: false }) catch _ { return false }
-  true
 }
 
 // Fails with a `Refusal` if the timbers don't fit together.
@@ -330,7 +269,19 @@ pub fn frame(roof: Roof) -> Framing {
   }
 
   proof sides_are_in_range(roof)
-  fit_together(roof) catch reason {
+  found = checked_ridge(roof) catch reason {
     fail Refusal { reason, fits_on_level_plates: fits_on_level_plates(roof) }
+  }
+
+  plan = Plan { roof, ridge: found }
+  prove plan.first_jacks_are_clear(:north), plan.first_jacks_are_clear(:east)
+  prove plan.first_jacks_are_clear(:south), plan.first_jacks_are_clear(:west)
+  Framing {
+    ridge: plan.ridge,
+    board: plan.board(),
+    eave_drop: plan.eave_drop(),
+    faces: Face.all.map(face => plan.face_framing(face)),
+    hips: corners.map(((face, neighbor)) => plan.hip(face, neighbor)),
+    trims: plan.joint().trims(),
   }
 }

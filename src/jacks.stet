@@ -44,18 +44,29 @@ fn Row.is_above_eave(self, center: Position) -> Bool {
   is_past(@side.run_at(center - @thickness / 2.0) + @overhang, 0.0)
 }
 
+// Whether any jack that's spaced from `common` would go more than `run` in from the wall. The first
+// goes furthest.
+pub fn Row.runs_past(self, common: Position, spacing: Thickness, run: F64) -> Bool {
+  center = common - spacing
+  @is_above_eave(center) and is_past(@side.run_at(center + @thickness / 2.0), run)
+}
+
 // Lays jacks out from the common rafter at `common` toward the corner, for as long as they meet the
 // hip above the eave. Each comes from its own position, and not from the jack before it.
 pub fn Row.jacks(self, common: Position, spacing: Thickness) -> List<Jack> {
   claim every i, jack in result { identical(jack, @jack_at(common - F64(i + 1) * spacing)) }
   claim @is_full_row(result, common, spacing)
   claim every jack in result { @is_seated(jack) }
+  claim result.is_empty() or @is_above_eave(common - spacing)
+  claim every jack in result { jack.center <= common - spacing }
 
   var jacks = List<Jack>()
   loop {
     invariant every i, jack in jacks { identical(jack, @jack_at(common - F64(i + 1) * spacing)) }
     invariant every jack in jacks { @fits(jack) }
     invariant every jack in jacks { @is_seated(jack) }
+    invariant jacks.is_empty() or @is_above_eave(common - spacing)
+    invariant every jack in jacks { jack.center <= common - spacing }
     invariant are_spaced(jacks, common, spacing)
     invariant jacks.size <= 1_000_000
     invariant last_center(jacks, common) == common - F64(jacks.size) * spacing

@@ -44,14 +44,36 @@ spec fn Plan.is_sound_row(self, face: Face, overhang: F64, row: CornerJacks) -> 
 // Whether all of a face's first common is further along the wall than the corner and the hip's side
 // are, by more than a billionth of an inch.
 spec fn Plan.clears_corner(self, face: Face, neighbor: Face) -> Bool {
+  opaque
   crossing = side_between(@roof, face, neighbor).wall_crossing()
   @first_common(face, neighbor) > max(crossing, 0.0) + F64(@roof.rafter_thickness) / 2.0 + 1e-9
 }
 
+spec fn Plan.clears_its_corners(self, face: Face) -> Bool {
+  @clears_corner(face, neighbors(face).0) and @clears_corner(face, neighbors(face).1)
+}
+
+spec fn Plan.board_is_inside(self, face: Face) -> Bool {
+  not @ridge.is_side(face) or @run(face) - F64(@roof.ridge_thickness) / 2.0 > 1e-9
+}
+
 spec fn Plan.crosses_its_walls(self, face: Face) -> Bool {
-  @clears_corner(face, neighbors(face).0)
-    and @clears_corner(face, neighbors(face).1)
-    and (not @ridge.is_side(face) or @run(face) - F64(@roof.ridge_thickness) / 2.0 > 1e-9)
+  @clears_its_corners(face) and @board_is_inside(face)
+}
+
+// Whether a corner has no jacks, or its first goes no more than a billionth of an inch into the
+// common on the other face.
+spec fn Plan.first_jack_is_clear(self, face: Face, neighbor: Face) -> Bool {
+  opaque
+  side = side_between(@roof, face, neighbor)
+  half = F64(@roof.rafter_thickness) / 2.0
+  center = @first_common(face, neighbor) - F64(@roof.spacing)
+  not (side.run_at(center - half) + @overhang(face) > 1e-9
+    and side.run_at(center + half) > @first_common(neighbor, face) - half + 1e-9)
+}
+
+spec fn Plan.first_jacks_are_clear(self, face: Face) -> Bool {
+  @first_jack_is_clear(face, neighbors(face).0) and @first_jack_is_clear(face, neighbors(face).1)
 }
 
 // Whether a face falls from its plate to an eave that's `eave_drop` below the lowest walls, and has

@@ -1,4 +1,5 @@
-// The lemmas that show a row of jacks to be full, and its heels to be over the plate.
+// The lemmas that show a row of jacks to be full, its first jack to be its longest, and its heels
+// to be over the plate.
 
 part of jacks
 
@@ -10,6 +11,33 @@ proof fn one_bay_on(common: Position, spacing: Thickness, bays: Int) {
 
   claim (common - F64(bays) * spacing - spacing - next).abs() <= 1e-9
   claim bays < 1_000_000
+  claim if bays == 0 { next == common - spacing }
+  claim if bays > 0 { next <= common - spacing }
+}
+
+// No jack goes further in from the wall than the one at `first`, which is furthest from the corner.
+pub proof fn the_first_is_longest(row: Row, jacks: [Jack], first: F64) {
+  spec half = row.thickness / 2.0
+
+  require first.abs() <= 5e4, every jack in jacks { jack.center <= first }
+
+  claim every jack in jacks {
+    row.side.run_at(jack.center + half) <= row.side.run_at(first + half)
+  }
+
+  prove every jack in jacks {
+    row.side.run_at(jack.center + half) <= row.side.run_at(first + half)
+  } by {
+    run_grows(row.side, jack.center + half, first + half)
+  }
+}
+
+proof fn run_grows(side: Side, near: F64, far: F64) {
+  require -1e5 <= near <= far <= 1e5
+
+  claim side.run_at(near) <= side.run_at(far)
+
+  prove side.wall_crossing().abs() <= 1e8
 }
 
 // Where a jack's short edge would have no length, its tail wouldn't clear the hip.
