@@ -4,44 +4,13 @@ import unicode { Align }
 import ./format { angle, length, rounds_to_nothing }
 import ./framing { Commons, CornerJacks, FaceFraming, Framing, Hip, Plate }
 import ./hip_cuts { Place }
+import ./key
 import ./measure { Dimension }
 import ./ridge { Ridge }
 import ./ridge_joint { Trim }
 import ./roof { Face, Roof, neighbors }
 
 const marks_per_line = 6
-
-fn key(roof: Roof) -> Text {
-  outline = if roof.has_raised_plates() { "eaves'" } else { "building's" }
-  seat_note = if roof.has_raised_plates() {
-    "\n            A hip's \"It sits on\" line overrides that height."
-  } else {
-    ""
-  }
-
-  plate_entry: Text = if roof.has_raised_plates() {
-    "\n  plate     A raised plate's marks are at the outside of the wall. Beside a shallower "
-      + "face, cut\n            its end flush with the hip's side on that face, not square, to "
-      + "clear the jacks there."
-  } else {
-    ""
-  }
-
-  """
-    HOW TO READ THIS
-      length    Along the top edge, from the tail cut to the top cut. Allow stock for their slant.
-      long      A jack's long point is on the side away from the corner.
-      heel      From the top cut (a jack's long point) to the outside of the wall. Leave the same
-                plumb height above the seat there on every rafter, and on a hip's beveled edges.
-                Clip the corner of the plates to clear the hip's heel.{seat_note}
-      center    From the building's corner, along the wall. A minus is out in the overhang.
-      miter     With the timber on its wide side, swing the saw this far off square.
-      bevel     Tilt the blade this far. If it won't go, mark both sides and cut by hand.
-      hip line  Where the two faces meet, from the {outline} corner up to the ridge.{plate_entry}
-      trim      Measured plumb, at the corner that stands furthest above the face.
-
-    """
-}
 
 // Lines up the rows' cells, to the right after the first `labels` of them.
 fn table_of(rows: [List<Text>], labels: Size) -> Text {
@@ -225,6 +194,6 @@ pub fn cutting_list(roof: Roof, framing: Framing) -> Text {
   for framed in framing.faces { sections.push(face_section(roof, framed)) }
   for hip in framing.hips { sections.push(hip_section(roof, hip)) }
   sections.push(ridge_section(framing))
-  sections.push(key(roof))
+  sections.push(key.section(roof))
   sections.join("\n")
 }
