@@ -1,4 +1,7 @@
 // Writes the cutting list.
+//
+// A function that's named for a line returns it with no indent or line break, or none if this list
+// doesn't have it. A section or a table is whole lines, each with its break.
 
 import unicode { Align }
 import ./format { angle, length, rounds_to_nothing }
@@ -12,6 +15,9 @@ import ./roof { Face, Roof, neighbors }
 
 const marks_per_line = 6
 
+// Writes lines to go under a heading, and leaves out any that are none.
+fn indented(lines: [Text?]) -> Text { lines.filter_map(line => "  {try line}\n").join("") }
+
 // Lines up the rows' cells, to the right after the first `labels` of them.
 fn table_of(rows: [List<Text>], labels: Size) -> Text {
   alignments = List.filled_by(rows[0].size, i => if i < labels { Align.left } else { Align.right })
@@ -24,38 +30,39 @@ fn corner_name(a: Face, b: Face) -> Text {
   if a is :north | :south { "{a.name}-{b.name}" } else { "{b.name}-{a.name}" }
 }
 
-// Begins with its line break, since most lists don't have it.
-fn bays_line(ridge: Ridge) -> Text {
-  width = ridge.equal_bay else return ""
-  "\n  Its commons make {ridge.commons.size - 1} equal bays of {length(width)}."
-}
-
-fn summary(roof: Roof, framing: Framing) -> Text {
-  Framing { ridge, board, eave_drop, .. } = framing
+fn ridge_line(ridge: Ridge) -> Text {
   (start, end) = neighbors(ridge.sides.0)
-  top = if ridge.length == 0.0 {
+  if ridge.length == 0.0 {
     "The hips meet at a point, so the ridge board is only a block, set {start.name} to {end.name}."
   } else {
     "The ridge runs {start.name} to {end.name}, for {length(ridge.length)} between the hip lines."
   }
-
-  walls = if roof.has_raised_plates() { "lowest walls" } else { "walls" }
-  """
-    ROOF  {given(roof.length)} west to east by {given(roof.width)} south to north
-      Rafters are {given(roof.rafter_thickness)} thick, on {given(roof.spacing)} centers.
-      {top}{bays_line(ridge)}
-      Cut the {given(roof.ridge_thickness)} ridge board {length(board.length)} long.
-      It starts {length(board.start)} in from the {start.name} wall, in line with that face's common.
-      From the rafters' tops at the {walls}, the peak is {length(ridge.peak)} up,
-      the ridge board's top is {length(board.height)} up, and the eaves are {length(eave_drop)} down.
-
-    """
 }
 
-fn plate_line(face: Face, plate: Plate) -> Text {
-  if rounds_to_nothing(plate.raise) { return "" }
-  "  Raise its plate {length(plate.raise)}, between {length(plate.start)} and {length(plate.end)} "
-    + "from the {corner_name(face, neighbors(face).0)} corner.\n"
+fn bays_line(ridge: Ridge) -> Text? {
+  width = try ridge.equal_bay
+  "Its commons make {ridge.commons.size - 1} equal bays of {length(width)}."
+}
+
+fn summary(roof: Roof, framing: Framing) -> Text {
+  Framing { ridge, board, eave_drop, .. } = framing
+  start = neighbors(ridge.sides.0).0
+  walls = if roof.has_raised_plates() { "lowest walls" } else { "walls" }
+  "ROOF  {given(roof.length)} west to east by {given(roof.width)} south to north\n" + indented([
+    "Rafters are {given(roof.rafter_thickness)} thick, on {given(roof.spacing)} centers.",
+    ridge_line(ridge),
+    bays_line(ridge),
+    "Cut the {given(roof.ridge_thickness)} ridge board {length(board.length)} long.",
+    "It starts {length(board.start)} in from the {start.name} wall, in line with that face's common.",
+    "From the rafters' tops at the {walls}, the peak is {length(ridge.peak)} up,",
+    "the ridge board's top is {length(board.height)} up, and the eaves are {length(eave_drop)} down.",
+  ])
+}
+
+fn plate_line(face: Face, plate: Plate) -> Text? {
+  if rounds_to_nothing(plate.raise) { return none }
+  "Raise its plate {length(plate.raise)}, between {length(plate.start)} and {length(plate.end)} "
+    + "from the {corner_name(face, neighbors(face).0)} corner."
 }
 
 fn commons_section(face: Face, commons: Commons) -> Text {
@@ -85,7 +92,7 @@ fn face_section(roof: Roof, framed: FaceFraming) -> Text {
   face = framed.face
   pitch = roof.pitch(face).text().without_trailing_zeros()
   "{face.name.upper_ascii()} FACE  {pitch} in 12, overhang {length(framed.overhang)}\n"
-    + plate_line(face, framed.plate)
+    + indented([plate_line(face, framed.plate)])
     + commons_section(face, framed.commons)
     + framed.corners.map(row => jacks_section(face, row)).join("")
 }
@@ -109,16 +116,16 @@ fn top_line(hip: Hip) -> Text {
   }
 }
 
-fn seat_line(hip: Hip) -> Text {
+fn seat_line(hip: Hip) -> Text? {
   (steeper, shallower, less) = if hip.place.side.step > 0.0 {
     (hip.face, hip.neighbor, hip.place.side.opposite().less_above_seat())
   } else {
     (hip.neighbor, hip.face, hip.place.side.less_above_seat())
   }
 
-  if rounds_to_nothing(less) { return "" }
-  "  It sits on the {steeper.name} plate. "
-    + "Leave {length(less)} less above the seat on its {shallower.name} side.\n"
+  if rounds_to_nothing(less) { return none }
+  "It sits on the {steeper.name} plate. "
+    + "Leave {length(less)} less above the seat on its {shallower.name} side."
 }
 
 fn walls_row(hip: Hip) -> List<Text> {
@@ -148,9 +155,7 @@ fn hip_section(roof: Roof, hip: Hip) -> Text {
 
   "{corner_name(hip.face, hip.neighbor).upper_ascii()} HIP  {given(roof.hip_thickness)} "
     + "thick, {length(hip.place.overall_length())} from point to point\n"
-    + "  {shift_line(hip)}\n"
-    + "  {top_line(hip)}\n"
-    + seat_line(hip)
+    + indented([shift_line(hip), top_line(hip), seat_line(hip)])
     + table_of(rows, labels: 1)
 }
 
@@ -186,7 +191,7 @@ fn trim_line(trim: Trim) -> Text {
 fn ridge_section(framing: Framing) -> Text {
   var lines = framing.faces.map(set_line) + framing.trims.map(trim_line)
   if framing.trims.is_empty() { lines.push("Nothing needs trimming.") }
-  "AT THE RIDGE\n" + lines.map(line => "  {line}\n").join("")
+  "AT THE RIDGE\n" + indented(lines.map(line => some(line)))
 }
 
 pub fn cutting_list(roof: Roof, framing: Framing) -> Text {
