@@ -46,6 +46,24 @@ fn length_between(roof: Roof, sides: (Face, Face)) -> Fraction {
   Fraction { parts: base(roof, sides.0).units * scale - end_runs, scale }
 }
 
+// What the commons are laid out from. Its lengths are all in the parts of one `Fraction`.
+data ExactRidge { sides: (Face, Face), length: i128, spacing: i128, thickness: i128, scale: i128 }
+
+// The ridge runs between whichever pair of opposite faces meets lower, so any four pitches have
+// one.
+fn exact_ridge(roof: Roof) -> ExactRidge {
+  runs_east_west = length_between(roof, (:north, :south)).parts >= 0
+  sides: (Face, Face) = if runs_east_west { (:north, :south) } else { (:east, :west) }
+  Fraction { parts, scale } = length_between(roof, sides)
+  ExactRidge {
+    sides,
+    length: parts,
+    spacing: roof.spacing.units * scale,
+    thickness: roof.rafter_thickness.units * scale,
+    scale,
+  }
+}
+
 // Puts a common at each end of the ridge, and others on the spacing from the first. One that would
 // overlap the last is moved back to stand against it. A ridge that's too short for two gets one.
 fn common_centers(length: i128, spacing: i128, thickness: i128) -> List<i128> {
@@ -144,23 +162,17 @@ pub spec fn are_equal_bays(centers: [F64], width: F64, tolerance: F64) -> Bool {
     and every i in 1..centers.size { (centers[i] - centers[i - 1] - width).abs() <= tolerance }
 }
 
-// The ridge runs between whichever pair of opposite faces meets lower, so any four pitches have
-// one.
-fn find_on_spacing(roof: Roof) -> Ridge {
-  require roof.rafter_thickness <= roof.spacing
-
-  runs_east_west = length_between(roof, (:north, :south)).parts >= 0
-  sides: (Face, Face) = if runs_east_west { (:north, :south) } else { (:east, :west) }
-  Fraction { parts, scale } = length_between(roof, sides)
-  centers = common_centers(parts, roof.spacing.units * scale, roof.rafter_thickness.units * scale)
+// The ridge in inches, with its commons on the spacing.
+fn on_spacing(roof: Roof, exact: ExactRidge) -> Ridge {
+  ExactRidge { sides, length, spacing, thickness, scale } = exact
   parts_per_inch = F64(scale) * 1e6
   span = F64(base(roof, neighbors(sides.0).0))
   base_drop = F64(roof.level_margin()) * roof.least_slope()
   Ridge {
     sides,
     peak: span / (1.0 / roof.slope(sides.0) + 1.0 / roof.slope(sides.1)) - base_drop,
-    length: F64(parts) / parts_per_inch,
-    commons: centers.map(center => F64(center) / parts_per_inch),
+    length: F64(length) / parts_per_inch,
+    commons: common_centers(length, spacing, thickness).map(center => F64(center) / parts_per_inch),
     equal_bay: none,
   }
 }
@@ -170,17 +182,17 @@ pub fn find(roof: Roof) -> Ridge {
 
   // Only the option moves any commons, and only those between the first and last. If they move,
   // their bays are equal.
-  claim has_same_ends(result, find_on_spacing(roof)), result.is_spread_as_stated()
+  claim has_same_ends(result, on_spacing(roof, exact_ridge(roof))), result.is_spread_as_stated()
   claim if result.equal_bay is none {
-    identical(result, find_on_spacing(roof))
+    identical(result, on_spacing(roof, exact_ridge(roof)))
   } else {
     roof.equal_bays
   }
 
-  ridge = find_on_spacing(roof)
+  exact = exact_ridge(roof)
+  ridge = on_spacing(roof, exact)
   if not roof.equal_bays { return ridge }
 
-  Fraction { parts, scale } = length_between(roof, ridge.sides)
-  bays = equal_bay_count(parts, roof.spacing.units * scale, roof.rafter_thickness.units * scale)
+  bays = equal_bay_count(exact.length, exact.spacing, exact.thickness)
   if bays is some(count) { ridge.spread(count) } else { ridge }
 }
