@@ -5,6 +5,7 @@
 
 part refusing, soundness, proofs/framing
 
+import ./bounds { max_length, max_span }
 import ./hip { Side, is_past }
 import ./hip_cuts { Place }
 import ./impossible { Impossible, Refusal }
@@ -125,7 +126,7 @@ fn Plan.board(self) -> RidgeBoard {
 }
 
 fn Plan.commons(self, face: Face) -> Commons {
-  require @run(neighbors(face).0).abs() <= 36_001.0  // The peak is between the eaves.
+  require @run(neighbors(face).0).abs() <= max_span  // The peak is between the eaves.
 
   claim if @ridge.is_spread_as_stated()
       and @ridge.is_side(face)

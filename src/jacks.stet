@@ -2,12 +2,13 @@
 
 part proofs/jacks
 
+import ./bounds { max_jack_center, max_length }
 import ./hip { Side, Thickness, is_past }
 import ./saw
 
 // A plan distance along a wall from its corner. It's negative beyond the corner, in the overhang.
-pub type Position = F64 where -25_000.0 <= it <= 25_000.0
-pub type Overhang = F64 where 0.0 <= it <= 12_001.0
+pub type Position = F64 where -max_jack_center <= it <= max_jack_center
+pub type Overhang = F64 where 0.0 <= it <= max_length
 
 // What all the jacks in a row have in common.
 pub data Row { side: Side, thickness: Thickness, overhang: Overhang }

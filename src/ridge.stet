@@ -3,6 +3,7 @@
 // Which way the ridge runs and how many commons it takes are decided in whole numbers. With floats,
 // a ridge of exactly six bays could come out a hair over, and get an extra pair of rafters.
 
+import ./bounds { max_common_center, max_length, max_span }
 import ./measure { Inches }
 import ./roof { Face, Roof, neighbors }
 
@@ -18,13 +19,13 @@ pub data Ridge {
 pub fn Ridge.is_side(self, face: Face) -> Bool { face == @sides.0 or face == @sides.1 }
 
 // Whether the ridge is between opposite faces, and its first and last commons cover its ends and
-// are equally far in from them. Every ridge that `find` returns is.
+// are equally far in from them. The ridge of every roof that's framed is.
 pub fn Ridge.is_laid_out(self, roof: Roof) -> Bool {
   if @commons.is_empty() { return false }
   (first, last) = (@commons[0], @commons[@commons.size - 1])
   @sides is (:north, :south) | (:east, :west)
-    and 0.0 <= @length <= 12_001.0
-    and 0.0 <= first <= last <= 12_001.0
+    and 0.0 <= @length <= max_length
+    and 0.0 <= first <= last <= max_length
     and first <= F64(roof.rafter_thickness) / 2.0 + 1e-9
     and (@length - last - first).abs() <= 1e-9
 }
@@ -130,7 +131,7 @@ spec fn is_sound_count(bays: Int, length: i128, spacing: i128, thickness: i128) 
 // Keeps the first and last commons, and works each of the others out from its own place in the row.
 fn Ridge.spread(self, bays: Int) -> Ridge {
   require 2 <= bays <= 1_000_000  // The inputs allow fewer.
-  require @commons.size > 0, 0.0 <= @commons[0] <= @commons[@commons.size - 1] <= 36_001.0
+  require @commons.size > 0, 0.0 <= @commons[0] <= @commons[@commons.size - 1] <= max_span
 
   claim has_same_ends(result, self), result.commons.size == bays + 1
   claim result.equal_bay is not none, result.is_spread_as_stated()
@@ -152,8 +153,8 @@ pub spec fn has_same_ends(a: Ridge, b: Ridge) -> Bool {
 pub spec fn Ridge.is_spread_as_stated(self) -> Bool {
   width = @equal_bay else return true
   are_equal_bays(@commons, width, 1e-9)
-    and 0.0 <= width <= 36_001.0
-    and every center in @commons { center.abs() <= 40_000.0 }
+    and 0.0 <= width <= max_span
+    and every center in @commons { center.abs() <= max_common_center }
 }
 
 // Whether there are at least two bays, and each is `width` from center to center.

@@ -28,7 +28,7 @@ spec fn is_for_its_corner(roof: Roof, hip: Hip) -> Bool {
 spec fn Plan.is_sound_row(self, face: Face, overhang: F64, row: CornerJacks) -> Bool {
   side = side_between(@roof, face, row.neighbor)
   thickness = F64(@roof.rafter_thickness)
-  if not 0.0 <= overhang <= 12_001.0 { return false }
+  if not 0.0 <= overhang <= max_length { return false }
 
   jacks.Row { side, thickness, overhang }.is_full_row(
     row.jacks,

@@ -37,7 +37,7 @@ proof fn reaches_the_eave(plan: Plan, face: Face) {
 proof fn eave_is_as_low(typed: F64, slope: hip.Slope, least: hip.Slope) {
   spec drop = typed * least
 
-  require 0.0 <= typed <= 12_001.0
+  require 0.0 <= typed <= max_length
 
   claim (typed * (slope - least) + slope * -typed + drop).abs() <= 1e-6
   claim (0.0 * (slope - least) + slope * -(drop / slope) + drop).abs() <= 1e-6
@@ -59,7 +59,7 @@ pub proof fn only_the_ends_matter(roof: Roof, a: Ridge, b: Ridge, face: Face, ne
   spec (one, other) = (Plan { roof, ridge: a }, Plan { roof, ridge: b })
 
   require ridge.has_same_ends(a, b), a.commons.size > 0, b.commons.size > 0
-  require 0.0 <= a.peak <= 1e6, one.run(neighbors(face).0).abs() <= 36_001.0  // as `frame` checks
+  require 0.0 <= a.peak <= 1e6, one.run(neighbors(face).0).abs() <= max_span  // as `frame` checks
 
   claim identical(one.first_common(face, neighbor), other.first_common(face, neighbor))
   claim identical(one.board(), other.board())

@@ -7,7 +7,7 @@ part of jacks
 proof fn one_bay_on(common: Position, spacing: Thickness, bays: Int) {
   spec next = common - F64(bays + 1) * spacing
 
-  require 0 <= bays <= 1_000_000, next >= -25_000.0
+  require 0 <= bays <= 1_000_000, next >= -max_jack_center
 
   claim (common - F64(bays) * spacing - spacing - next).abs() <= 1e-9
   claim bays < 1_000_000
