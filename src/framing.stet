@@ -6,7 +6,7 @@
 part refusing, soundness, proofs/framing
 
 import ./bounds { max_length, max_span }
-import ./hip { Side, is_past }
+import ./hip { Side }
 import ./hip_cuts { Place }
 import ./impossible { Impossible, Refusal }
 import ./jacks { Jack }
@@ -14,6 +14,7 @@ import ./ridge { Ridge }
 import ./ridge_joint { Joint, Trim }
 import ./roof { Face, Roof, neighbors }
 import ./saw
+import ./ties { is_past }
 
 // A face's common rafters, which are all cut alike.
 pub data Commons {

@@ -9,13 +9,6 @@ pub type Thickness = F64 where 0.06 <= it <= 12_000.0
 // overhang.
 pub type Step = F64 where -240_001.0 <= it <= 240_001.0
 
-// Two marks that are this close in plan are the same, whichever way their floats were rounded.
-const hair = 1e-9
-
-// Whether one plan distance is really more than another. Round measurements can make the two
-// exactly equal, and `>` would then go by how their floats were rounded.
-pub fn is_past(mark: F64, edge: F64) -> Bool { mark > edge + hair }
-
 // One side of a hip, as it's seen from the face on that side.
 //
 // In plan, put the building's corner at the origin, with x along this face's wall and y square to

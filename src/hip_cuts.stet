@@ -1,8 +1,9 @@
 // The lengths and end cuts of a hip. Its top fits into the corner between two common rafters, one
 // on each face, and its tail is cut to both eave lines. Lengths are in inches, along the top.
 
-import ./hip { Side, is_past }
+import ./hip { Side }
 import ./saw
+import ./ties { is_past }
 
 // Where a hip stands, as it's seen from one of its faces.
 pub data Place {

@@ -3,8 +3,9 @@
 part proofs/jacks
 
 import ./bounds { max_jack_center, max_length }
-import ./hip { Side, Thickness, is_past }
+import ./hip { Side, Thickness }
 import ./saw
+import ./ties { is_past }
 
 // A plan distance along a wall from its corner. It's negative beyond the corner, in the overhang.
 pub type Position = F64 where -max_jack_center <= it <= max_jack_center
