@@ -44,6 +44,9 @@ Options is cli.Cli {
   ridge as "--ridge LENGTH"
 }
 
+// The options that take no value.
+const flags: [Literal] = ["--even-overhang", "--equal-bays"]
+
 type BadOption { message: Text }
 
 // Reads one option's value, and names the option if that fails.
@@ -109,6 +112,11 @@ fn pitch_of(face: Face, own: Text?, usual: measure.Pitch?) -> measure.Pitch {
   }
 }
 
+// cli's `reject_repeats` only covers the options that take a value.
+fn repeated_flag() -> Literal? {
+  flags.first_where(flag => Env.args().count(word => word == flag) > 1)
+}
+
 fn main() -> u8 {
   // No cutting list is printed unless the whole roof was framed.
   claim before io.write_stdout(_) { framing.frame returned _ }
@@ -143,14 +151,8 @@ fn main() -> u8 {
   claim never uses Console except [io.write_stdout, cli.read, cli.report]
 
   options = cli.read<Options>("hiproof", reject_repeats: true) catch e { return cli.report(e) }
-
-  // `reject_repeats` only covers the options that take a value.
-  if Env.args().count(word => word == "--even-overhang") > 1 {
-    return cli.report(cli.invalid("hiproof", "--even-overhang was given twice"))
-  }
-
-  if Env.args().count(word => word == "--equal-bays") > 1 {
-    return cli.report(cli.invalid("hiproof", "--equal-bays was given twice"))
+  if repeated_flag() is some(flag) {
+    return cli.report(cli.invalid("hiproof", "{flag} was given twice"))
   }
 
   roof = read_roof(options) catch e {
